@@ -1,0 +1,49 @@
+// The field measurements of stage and discharge.
+import csv
+import ./units { Stage }
+
+// In cubic meters per second, to whatever precision it was measured.
+pub type Gauged = F64 where it.is_finite() and it >= 0.0, "a discharge can't be negative"
+
+pub data Gauging { stage: Stage, discharge: Gauged }
+
+Gauging is csv.Csv
+
+pub type Gaugings { pub readonly by_stage: List<Gauging> }
+  claim @by_stage.size > 0
+  claim every i in 0..@by_stage.size {
+    every j in i..@by_stage.size { @by_stage[i].stage <= @by_stage[j].stage }
+  }
+
+pub data NoGaugings {}
+
+NoGaugings is Shown {
+  fn text(self) -> LogLine { "there are no gaugings" }
+}
+
+pub fn Gaugings.of(gaugings: [Gauging]) -> Gaugings {
+  claim fails == gaugings.is_empty()
+  claim if succeeds { is_permutation(result.by_stage, gaugings) }
+
+  if gaugings.is_empty() { fail NoGaugings {} }
+  Gaugings { by_stage: gaugings.sorted_by(gauging => gauging.stage) }
+}
+
+// Reads CSV that has the columns `stage` and `discharge`, and ignores any others.
+pub fn Gaugings.parse(text: Str) -> Gaugings {
+  Gaugings.of(csv.decode<Gauging>(text, ',', csv.RecordOptions { trim_cells: true }))
+}
+
+pub fn Gaugings.lowest(self) -> Stage {
+  claim every gauging in @by_stage { result <= gauging.stage }
+  claim any gauging in @by_stage { result == gauging.stage }
+
+  @by_stage[0].stage
+}
+
+pub fn Gaugings.highest(self) -> Stage {
+  claim every gauging in @by_stage { gauging.stage <= result }
+  claim any gauging in @by_stage { result == gauging.stage }
+
+  @by_stage[@by_stage.size - 1].stage
+}
