@@ -1,8 +1,8 @@
 # Notes
 
 ## Open questions about the spec
-- **Who fits the rating?** The spec doesn't say. The command fits one power law to the gaugings.
-  Ratings with several segments aren't supported.
+- **Who fits the rating?** The spec doesn't say. The command fits one power law to the gaugings,
+  unless `--rating` gives one that's already fitted. Ratings with several segments aren't supported.
 - **How does the model continue the rating?** The modeled curve is shifted to meet the rating at the
   highest gauging. It isn't scaled, since that would cancel the slope that the hydrographer chose.
 - **What if the model's discharge falls as stage rises?** It can, where water spreads over a flat

@@ -3,13 +3,15 @@ import cli
 import io
 import system
 import ./gaugings { Gaugings }
+import ./rating { Finite, Positive, Rating }
 
 // Extends a rating above its highest gauging.
 data Options {
-  gaugings: cli.File,  // CSV with the columns stage (m) and discharge (m3/s)
+  gaugings: cli.File,                     // CSV with the columns stage (m) and discharge (m3/s)
+  rating: (Positive, Finite, Positive)?,  // use Q = C (h - E)^B, and don't fit a rating
 }
 
-Options is cli.Cli { gaugings as "--gaugings FILE" }
+Options is cli.Cli { gaugings as "--gaugings FILE", rating as "--rating C E B" }
 
 // Why the program can't go on, in words for the hydrographer.
 type Failure { message: Text }
@@ -23,10 +25,17 @@ fn read_gaugings(path: Path) -> Gaugings {
   Gaugings.parse(text) catch e { fail Failure { message: "{path}: {e}" } }
 }
 
+fn choose_rating(options: Options, gaugings: Gaugings) -> Rating {
+  (coefficient, zero_flow, exponent) = options.rating else return Rating.fit(gaugings)
+  Rating { coefficient, zero_flow, exponent }
+}
+
 fn run(options: Options) {
   gaugings = read_gaugings(options.gaugings.path())
+  rating = choose_rating(options, gaugings)
   count = gaugings.by_stage.size.with_noun("gauging", "gaugings")
   Console.print("{count} from {gaugings.lowest()} m to {gaugings.highest()} m")
+  Console.print("rating: {rating.formula()}")
 }
 
 fn main() -> u8 {

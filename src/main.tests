@@ -12,10 +12,15 @@ fn refusal(message: Str) -> CommandResult {
   CommandResult { exit_code: 1, stderr: "extend-rating: {message}\n" }
 }
 
-test "the gaugings are summarized" with scenarios {
+test "a rating is fitted, unless one is given" with scenarios {
   with_tool(() => {
-    expect run_command("--gaugings gaugings.csv")
-      == CommandResult { stdout: "4 gaugings from 1.000 m to 2.500 m\n" }
+    expect run_command("--gaugings gaugings.csv") == CommandResult {
+      stdout: "4 gaugings from 1.000 m to 2.500 m\nrating: Q = 10 (h - 0.5)^2\n",
+    }
+
+    expect run_command("--gaugings gaugings.csv --rating 8 -0.1 1.5").stdout
+      .contains("rating: Q = 8 (h + 0.1)^1.5\n")
+    expect run_command("--gaugings gaugings.csv --rating 8 0 -1").exit_code == 2
   })
 }
 

@@ -6,3 +6,15 @@ pub type Meters = Decimal(3)
 // A water level. The range allows for any datum on Earth, including sea level.
 pub type Stage = Meters
   where -10_000 <= it <= 10_000, "a stage has to be within 10,000 m of the datum"
+
+// In cubic meters per second, to the nearest liter per second.
+pub type Flow = Decimal(3)
+pub type Discharge = Flow where it >= 0
+
+// Returns none if the value is negative, isn't finite, or is too large to hold.
+pub fn rounded_discharge(value: F64) -> Discharge? {
+  Discharge.of(try Flow.from_float(value, :half_even))
+}
+
+expect rounded_discharge(1.23456) == 1.235
+expect rounded_discharge(each(-1.0, 1e16, F64.nan(), F64.infinity())) is none

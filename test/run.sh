@@ -3,4 +3,5 @@
 set -eu
 
 printf 'stage,discharge\n1,2.5\n1.5,10\n2,22.5\n2.5,40\n' > gaugings.csv
-test "$("$PROGRAM" --gaugings gaugings.csv)" = '4 gaugings from 1.000 m to 2.500 m'
+"$PROGRAM" --gaugings gaugings.csv > out
+grep -qxF 'rating: Q = 10 (h - 0.5)^2' out

@@ -1,0 +1,44 @@
+import ./gaugings { Gauging }
+import ./units { Meters }
+
+fn fit_rows(rows: Str) -> Rating { Rating.fit(Gaugings.parse("stage,discharge\n{rows}")) }
+
+const square = Rating { coefficient: 10.0, zero_flow: 0.5, exponent: 2.0 }
+
+expect square.discharge(2.5) == 40
+expect square.discharge(each(0.5, -3)) == 0
+expect Rating { ..square, exponent: 100.0 }.discharge(100) is none
+expect square.formula() == "Q = 10 (h - 0.5)^2"
+expect Rating { ..square, zero_flow: -0.25 }.formula() == "Q = 10 (h + 0.25)^2"
+expect six_digits(0.00123456789) == 0.00123457
+
+test "gaugings that follow a power law give that law back" {
+  coefficient = each(0.035, 12.5, 840.0)
+  zero_flow = each(-1.25, 0.0, 312.407)
+  exponent = each(1.0, 1.667, 2.8)
+  gauged = [0.1, 0.35, 0.9, 1.6, 4.0].map(depth => Gauging {
+    stage: Meters.from_float(zero_flow + depth, :half_even) else panic("it's in range"),
+    discharge: coefficient * depth.pow(exponent),
+  })
+
+  expect Rating.fit(Gaugings.of(gauged)) == Rating { coefficient, zero_flow, exponent }
+}
+
+test "errors of the same ratio above and below the curve cancel out" {
+  expect fit_rows("1,2\n1,3.125\n1.5,8\n1.5,12.5\n2.5,32\n2.5,50\n") == square
+}
+
+test "a gauging with no flow is left out of the fit" {
+  expect fit_rows("0.3,0\n1,2.5\n1.5,10\n2.5,40\n") == square
+}
+
+expect fit_rows(each("1,2\n", "1,2\n1,3\n2,9\n", "1,0\n2,3\n3,9\n")) fails FitError.too_few_stages
+expect fit_rows(each("1,9\n2,5\n3,1\n", "1,7\n2,7\n3,7\n")) fails FitError.not_rising
+
+test "any gaugings are refused, or fitted with a zero below all their flow" (
+  gauged: List<Gauging>,
+) {
+  gaugings = Gaugings.of(gauged) catch _ { return }
+  rating = Rating.fit(gaugings) catch _ { return }
+  expect gauged.all(gauging => gauging.discharge == 0.0 or rating.zero_flow < F64(gauging.stage))
+}
