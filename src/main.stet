@@ -1,17 +1,26 @@
 // The command line, and all input and output.
 import cli
+import grants
 import io
 import system
 import ./gaugings { Gaugings }
+import ./hydraulics { Model }
 import ./rating { Finite, Positive, Rating }
 
 // Extends a rating above its highest gauging.
 data Options {
   gaugings: cli.File,                     // CSV with the columns stage (m) and discharge (m3/s)
+  surveys: cli.File,                      // the folder of cross-section surveys
+  section: Text,                          // the survey's file name in that folder
   rating: (Positive, Finite, Positive)?,  // use Q = C (h - E)^B, and don't fit a rating
 }
 
-Options is cli.Cli { gaugings as "--gaugings FILE", rating as "--rating C E B" }
+Options is cli.Cli {
+  gaugings as "--gaugings FILE",
+  surveys as "--surveys FOLDER",
+  section as "--section NAME",
+  rating as "--rating C E B"
+}
 
 // Why the program can't go on, in words for the hydrographer.
 type Failure { message: Text }
@@ -30,12 +39,20 @@ fn choose_rating(options: Options, gaugings: Gaugings) -> Rating {
   Rating { coefficient, zero_flow, exponent }
 }
 
+fn open_model(options: Options) -> Model {
+  Model.open(grants.readable(options.surveys.path()), options.section) catch e {
+    fail Failure { message: "{options.section}: {e.message}" }
+  }
+}
+
 fn run(options: Options) {
   gaugings = read_gaugings(options.gaugings.path())
   rating = choose_rating(options, gaugings)
+  extent = open_model(options).extent()
   count = gaugings.by_stage.size.with_noun("gauging", "gaugings")
   Console.print("{count} from {gaugings.lowest()} m to {gaugings.highest()} m")
   Console.print("rating: {rating.formula()}")
+  Console.print("section: surveyed from {extent.bed} m to {extent.top} m")
 }
 
 fn main() -> u8 {
