@@ -1,13 +1,15 @@
 // The C side of hydraulics.stet, which passes each call on to the model in model/.
 // files: model
-// cc: -Imodel model/section.c -lm
+// cc: -Imodel model/flow.c model/section.c -lm
 #include <stdlib.h>
 #include <string.h>
+#include "flow.h"
 #include "section.h"
 #include "stet.h"
 
 struct Model {
   Section section;
+  double slope;
 };
 
 static void hydraulics_free_Model(Model *self) {
@@ -17,7 +19,7 @@ static void hydraulics_free_Model(Model *self) {
 
 static bool is_c_string(Text text) { return strlen(text.data) == text.size; }
 
-static StetOutcome hydraulics_Model_open(Text surveys, Text name, StetOutcome ok(Model *result)) {
+static StetOutcome hydraulics_Model_open(Text surveys, Text name, double slope, StetOutcome ok(Model *result)) {
   if (!is_c_string(name) || strchr(name.data, '/')) return stet_fail("expected the name of a file in the survey folder");
 
   Text path = {0};
@@ -33,7 +35,7 @@ static StetOutcome hydraulics_Model_open(Text surveys, Text name, StetOutcome ok
 
   Model *model = malloc(sizeof *model);
   if (!model) abort();
-  *model = (Model){.section = section};
+  *model = (Model){.section = section, .slope = slope};
   return ok(model);
 }
 
@@ -48,4 +50,22 @@ static ZoneList hydraulics_Model_zones(Model *self) {
     stet_push(&zones, (Zone){.name = stet_string(zone.name), .roughness = zone.roughness});
   }
   return zones;
+}
+
+static double hydraulics_Model_slope(Model *self) { return self->slope; }
+
+static void hydraulics_Model_set_slope(Model *self, double slope) { self->slope = slope; }
+
+static bool hydraulics_Model_set_roughness(Model *self, Text name, double roughness) {
+  SectionZone *zone = is_c_string(name) ? section_find_zone(&self->section, name.data) : NULL;
+  if (zone) zone->roughness = roughness;
+  return zone != NULL;
+}
+
+static F64List hydraulics_Model_discharges(Model *self, F64Slice stages) {
+  F64List discharges = {.data = stet_allocate(stages.size * sizeof(double)), .size = stages.size};
+  for (size_t i = 0; i < stages.size; i++) {
+    discharges.data[i] = flow_discharge(&self->section, self->slope, stages.data[i]);
+  }
+  return discharges;
 }

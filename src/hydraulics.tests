@@ -1,6 +1,9 @@
 // These tests call the real C code, in its sandbox.
+import ./units { Stage }
 
-fn open_survey(name: Str) -> Model { Model.open(grants.readable("testdata/surveys"), name) }
+fn open_survey(name: Str) -> Model {
+  Model.open(grants.readable("testdata/surveys"), name, 0.0009)
+}
 
 test "a survey gives its zones and its extent" {
   model = open_survey("compound.csv")
@@ -32,7 +35,7 @@ table Damage      | message: Str {
 
 test "a damaged survey is refused, with the reason" {
   damage = each(Damage.all)
-  _ = Model.open(grants.readable("testdata/damaged"), "{damage.name}.csv") catch e {
+  _ = Model.open(grants.readable("testdata/damaged"), "{damage.name}.csv", 0.0009) catch e {
     expect e.message == damage.message
     return
   }
@@ -44,4 +47,73 @@ test "a name can't lead out of the folder, or be cut short by a zero byte" {
   expect open_survey(
     each("../surveys/compound.csv", "compound.csv\0.bak")
   ) fails glue.LibraryError { message: "expected the name of a file in the survey folder" }
+}
+
+// Manning's equation for one zone, at the slope that `open_survey` gives.
+fn manning(area: F64, perimeter: F64, roughness: F64) -> F64 {
+  area * (area / perimeter).powi(2).cbrt() * 0.03 / roughness
+}
+
+fn Model.gives(self, stage: F64, expected: F64) -> Bool {
+  (@discharges([stage])[0] - expected).abs() <= 1e-6 * expected
+}
+
+test "simple shapes match Manning's equation, worked by hand" {
+  compound = open_survey("compound.csv")
+  expect compound.discharges([-1.0, 0.0]) == [0.0, 0.0]
+  expect compound.discharges([]) == []
+  expect compound.gives(2.0, manning(20.0, 14.0, 0.03))
+  expect compound.gives(3.0, manning(30.0, 16.0, 0.03))
+  expect compound.gives(4.0, manning(40.0, 17.0, 0.03) + manning(40.0, 41.0, 0.06))
+  expect open_survey("spreadsheet.csv").gives(2.0, manning(4.0, 4.0 * F64.sqrt(2.0), 0.04))
+}
+
+test "an open model keeps its slope and roughness, and no other model sees them" {
+  var model = open_survey("compound.csv")
+  other = open_survey("compound.csv")
+  model.set_slope(0.0036)
+  expect model.set_roughness("plain", 0.1)
+  expect not model.set_roughness(each("Plain", "", "plain\0"), 0.2)
+  expect model.slope() == 0.0036 and model.zones().map(zone => zone.roughness) == [0.03, 0.1]
+  expect model.gives(4.0, 2.0 * (manning(40.0, 17.0, 0.03) + manning(40.0, 41.0, 0.1)))
+  expect other.gives(4.0, manning(40.0, 17.0, 0.03) + manning(40.0, 41.0, 0.06))
+}
+
+// A slow, plain model of one zone, which adds up thin vertical strips of water.
+fn by_strips(ground: [(F64, F64)], roughness: F64, stage: F64) -> F64 {
+  var area = 0.0, perimeter = 0.0
+  for i in 1..ground.size {
+    width = (ground[i].0 - ground[i - 1].0) / 10_000.0
+    rise = (ground[i].1 - ground[i - 1].1) / 10_000.0
+    for strip in 0..10_000 {
+      depth = stage - (ground[i - 1].1 + rise * (F64(strip) + 0.5))
+      if depth > 0.0 {
+        area += depth * width
+        perimeter += width.hypot(rise)
+      }
+    }
+  }
+
+  if area > 0.0 { manning(area, perimeter, roughness) } else { 0.0 }
+}
+
+test "an uneven section matches a sum of thin strips" {
+  stage = each(0.0, 0.7, 1.1, 2.0, 2.6, 3.0, 4.1, 5.2)
+  expected = by_strips([(-30.0, 5.5), (-12.0, 2.8), (0.0, 2.4)], 0.08, stage)
+    + by_strips([(0.0, 2.4), (3.0, 0.2), (7.0, 1.1), (11.0, -0.3), (15.0, 3.0)], 0.035, stage)
+    + by_strips([(15.0, 3.0), (22.0, 1.9), (40.0, 5.2)], 0.05, stage)
+
+  // Each edge of the water is only placed to the nearest strip.
+  expect (open_survey("uneven.csv").discharges([stage])[0] - expected).abs() <= 1e-3 * expected
+}
+
+test "any slope and roughness give a finite discharge" (
+  slope: Slope,
+  roughness: Roughness,
+  stage: Stage,
+) {
+  var model = open_survey("uneven.csv")
+  model.set_slope(slope)
+  expect model.set_roughness("channel", roughness)
+  expect model.discharges([F64(stage)])[0].is_finite()
 }

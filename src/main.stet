@@ -4,7 +4,7 @@ import grants
 import io
 import system
 import ./gaugings { Gaugings }
-import ./hydraulics { Model }
+import ./hydraulics { Model, Slope }
 import ./rating { Finite, Positive, Rating }
 
 // Extends a rating above its highest gauging.
@@ -12,6 +12,7 @@ data Options {
   gaugings: cli.File,                     // CSV with the columns stage (m) and discharge (m3/s)
   surveys: cli.File,                      // the folder of cross-section surveys
   section: Text,                          // the survey's file name in that folder
+  slope: Slope,                           // the first energy slope to try, such as 0.001
   rating: (Positive, Finite, Positive)?,  // use Q = C (h - E)^B, and don't fit a rating
 }
 
@@ -19,6 +20,7 @@ Options is cli.Cli {
   gaugings as "--gaugings FILE",
   surveys as "--surveys FOLDER",
   section as "--section NAME",
+  slope as "--slope S",
   rating as "--rating C E B"
 }
 
@@ -40,7 +42,7 @@ fn choose_rating(options: Options, gaugings: Gaugings) -> Rating {
 }
 
 fn open_model(options: Options) -> Model {
-  Model.open(grants.readable(options.surveys.path()), options.section) catch e {
+  Model.open(grants.readable(options.surveys.path()), options.section, options.slope) catch e {
     fail Failure { message: "{options.section}: {e.message}" }
   }
 }

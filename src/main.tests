@@ -4,7 +4,7 @@ import server/scenarios { CommandResult, run_command, write_file }
 // These follow Q = 10 (h - 0.5)^2 exactly.
 const gaugings_csv = "stage,discharge\n1,2.5\n2.5,40\n1.5,10\n2,22.5\n"
 
-const section = "--surveys testdata/surveys --section compound.csv"
+const section = "--surveys testdata/surveys --section compound.csv --slope 0.0009"
 const inputs = "{section} --gaugings gaugings.csv"
 
 fn with_tool(scene: fn()) {
