@@ -11,6 +11,13 @@ pub type Stage = Meters
 pub type Flow = Decimal(3)
 pub type Discharge = Flow where it >= 0
 
+// Only absurd input gives a discharge that doesn't fit in a Flow.
+pub data TooLarge {}
+
+TooLarge is Shown {
+  fn text(self) -> Text { "a discharge is too large to write" }
+}
+
 // Returns none if the value is negative, isn't finite, or is too large to hold.
 pub fn rounded_discharge(value: F64) -> Discharge? {
   Discharge.of(try Flow.from_float(value, :half_even))

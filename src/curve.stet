@@ -1,0 +1,131 @@
+// The final curve, which is the fitted rating up to the highest gauging and the model's above it.
+// It has a discharge for every millimeter, so it's the same whatever step a table is printed at.
+import ./gaugings { Gaugings }
+import ./rating { Rating }
+import ./units { Discharge, Meters, Stage, TooLarge }
+
+// `measured` runs from the lowest gauging to the joining stage, and `extension` runs on from there.
+// Both include the joining stage.
+pub type Curve {
+  pub readonly rating: Rating,
+  pub readonly lowest: Stage,
+  pub readonly join: Stage,
+  pub readonly measured: List<Discharge>,
+  pub readonly extension: List<Discharge>,
+}
+  claim @lowest <= @join and @measured.size == (@join - @lowest).units + 1 and @extension.size > 0
+  claim follows_rating(@measured, @rating, @lowest)
+  claim @extension[0] == @measured[@measured.size - 1]
+  claim never_falls(@measured) and never_falls(@extension)
+
+spec fn follows_rating(discharges: [Discharge], rating: Rating, from: Stage) -> Bool {
+  every i, discharge in discharges {
+    Stage.of(from + Meters.units(i)) is some(stage) and rating.discharge(stage) == discharge
+  }
+}
+
+spec fn never_falls(discharges: [Discharge]) -> Bool {
+  every i in 0..discharges.size {
+    every j in i..discharges.size { discharges[i] <= discharges[j] }
+  }
+}
+
+// A power law rises, so only rounding in a nearly flat one could cause this.
+pub data RatingFalls { stage: Stage }
+
+RatingFalls is Shown {
+  fn text(self) -> Text { "the rating's discharge falls at {@stage} m" }
+}
+
+// `modeled` has the model's discharge at the highest gauging, and at each millimeter above it.
+pub fn Curve.new(rating: Rating, gaugings: Gaugings, modeled: [Discharge]) -> Curve {
+  require modeled.size > 0
+  claim if succeeds {
+    identical(result.rating, rating)
+      and result.lowest == gaugings.lowest()
+      and result.join == gaugings.highest()
+      and continues(result.extension, modeled)
+  }
+
+  lowest = gaugings.lowest()
+  join = gaugings.highest()
+  measured = tabulate(rating, lowest, join)
+  extension = extend(measured[measured.size - 1], modeled)
+  Curve { rating, lowest, join, measured, extension }
+}
+
+fn tabulate(rating: Rating, from: Stage, to: Stage) -> List<Discharge> {
+  require from <= to
+  claim if succeeds {
+    result.size == (to - from).units + 1
+      and follows_rating(result, rating, from)
+      and never_falls(result)
+  }
+
+  var discharges = List<Discharge>()
+  for i in 0..(to - from).units + 1 {
+    stage: Stage = from + Meters.units(i)
+    discharge = rating.discharge(stage) else fail TooLarge {}
+    if discharges.last() is some(below) and discharge < below { fail RatingFalls { stage } }
+    discharges.push(discharge)
+  }
+
+  discharges
+}
+
+// The extension gains just what the model has gained since the joining stage. Where that would
+// lower it, it stays level.
+spec fn continues(extension: [Discharge], modeled: [Discharge]) -> Bool {
+  extension.size == modeled.size and every i in 1..modeled.size {
+    extension[i] == max(extension[i - 1], extension[0] + modeled[i] - modeled[0])
+  }
+}
+
+fn extend(start: Discharge, modeled: [Discharge]) -> List<Discharge> {
+  require modeled.size > 0
+  claim if succeeds {
+    continues(result, modeled) and result[0] == start and never_falls(result)
+  }
+
+  // It never jumps: no millimeter adds more than it does in the model.
+  claim if succeeds {
+    every i in 1..result.size {
+      result[i] - result[i - 1] <= max(modeled[i] - modeled[i - 1], 0)
+    }
+  }
+
+  claim fails
+    == any discharge in modeled { (start + discharge - modeled[0]).units > Int.max_value() }
+
+  var extension = List<Discharge>(), level = start
+  for i, discharge in modeled {
+    invariant continues(extension, modeled[..i])
+    invariant if i == 0 {
+      level == start
+    } else {
+      extension[0] == start and level == extension[i - 1]
+    }
+
+    shifted = (discharge - modeled[0]).checked_add(start) else fail TooLarge {}
+    if shifted > level { level = shifted }
+    extension.push(level)
+  }
+
+  extension
+}
+
+pub fn Curve.covers(self, stage: Stage) -> Bool {
+  @lowest <= stage and (stage - @join).units < @extension.size
+}
+
+pub fn Curve.at(self, stage: Stage) -> Discharge {
+  require @covers(stage)
+  claim if stage <= @join { @rating.discharge(stage) == result }
+  claim if stage >= @join { result == @extension[(stage - @join).units] }
+
+  if stage <= @join {
+    @measured[(stage - @lowest).units]
+  } else {
+    @extension[(stage - @join).units]
+  }
+}
