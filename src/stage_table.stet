@@ -1,0 +1,55 @@
+// The table that's written, with a row for each step of stage.
+import csv
+import ./curve { Curve }
+import ./units { Discharge, Meters, Stage }
+
+pub type Step = Int where it >= 1, "a step has to be at least 1 mm"
+pub type Source = measured | extrapolated
+pub data Row { stage: Stage, discharge: Discharge, source: Source }
+
+pub type StageTable { pub readonly rows: List<Row> }
+  // Stage rises strictly, and discharge never falls.
+  claim every i in 1..@rows.size {
+    @rows[i - 1].stage < @rows[i].stage and @rows[i - 1].discharge <= @rows[i].discharge
+  }
+
+// Has a row at the lowest gauging, the joining stage, the flood stage and each multiple of `step`
+// millimeters, but none above the flood stage.
+pub fn StageTable.new(curve: Curve, flood: Stage, step: Step) -> StageTable {
+  require curve.covers(flood)
+  claim result.rows.size > 0 and result.rows[0].stage == curve.lowest
+  claim result.rows[result.rows.size - 1].stage == flood
+  claim if curve.join <= flood {
+    any row in result.rows { row.stage == curve.join }
+  }
+
+  claim every row in result.rows {
+    curve.covers(row.stage) and row.discharge == curve.at(row.stage)
+  }
+
+  claim every row in result.rows { (row.source == :measured) == (row.stage <= curve.join) }
+  claim every row in result.rows {
+    if row.stage <= curve.join { curve.rating.discharge(row.stage) == row.discharge }
+  }
+
+  var rows = List<Row>()
+  for millimeters in curve.lowest.units..flood.units + 1 {
+    stage: Stage = Meters.units(millimeters)
+    if millimeters % step == 0 or stage == curve.lowest or stage == curve.join or stage == flood {
+      source: Source = if stage <= curve.join { :measured } else { :extrapolated }
+      rows.push(Row { stage, discharge: curve.at(stage), source })
+    }
+  }
+
+  StageTable { rows }
+}
+
+pub fn StageTable.to_csv(self) -> Text {
+  var writer = csv.Writer.for_programs(',', line_ending: :lf)
+  writer.write_row(["stage", "discharge", "source"])
+  for row in @rows {
+    writer.write_row(["{row.stage}", "{row.discharge}", row.source.name])
+  }
+
+  writer.take_text()
+}
