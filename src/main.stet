@@ -6,6 +6,7 @@ import system
 import ./gaugings { Gaugings }
 import ./hydraulics { Model, Slope }
 import ./rating { Finite, Positive, Rating }
+import ./trial { Trial, UpperCount }
 
 // Extends a rating above its highest gauging.
 data Options {
@@ -14,6 +15,7 @@ data Options {
   section: Text,                          // the survey's file name in that folder
   slope: Slope,                           // the first energy slope to try, such as 0.001
   rating: (Positive, Finite, Positive)?,  // use Q = C (h - E)^B, and don't fit a rating
+  upper: UpperCount = 5,                  // compare the model with the N highest gaugings
 }
 
 Options is cli.Cli {
@@ -50,11 +52,8 @@ fn open_model(options: Options) -> Model {
 fn run(options: Options) {
   gaugings = read_gaugings(options.gaugings.path())
   rating = choose_rating(options, gaugings)
-  extent = open_model(options).extent()
-  count = gaugings.by_stage.size.with_noun("gauging", "gaugings")
-  Console.print("{count} from {gaugings.lowest()} m to {gaugings.highest()} m")
-  Console.print("rating: {rating.formula()}")
-  Console.print("section: surveyed from {extent.bed} m to {extent.top} m")
+  trial = Trial.new(open_model(options), gaugings, rating)
+  io.write_stdout(trial.summary() + trial.comparison(options.upper))
 }
 
 fn main() -> u8 {

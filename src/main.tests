@@ -15,12 +15,25 @@ fn refusal(message: Str) -> CommandResult {
   CommandResult { exit_code: 1, stderr: "extend-rating: {message}\n" }
 }
 
-test "a rating is fitted, unless one is given" with scenarios {
+test "the upper gaugings are compared with the model" with scenarios {
   with_tool(() => {
-    expect run_command("{inputs}") == CommandResult {
-      stdout: "4 gaugings from 1.000 m to 2.500 m\nrating: Q = 10 (h - 0.5)^2\nsection: surveyed from 0 m to 5 m\n",
-    }
+    // The channel's area and wetted perimeter are 20 and 14 at 2 m, and 25 and 15 at 2.5 m.
+    stdout = """
+      4 gaugings from 1.000 m to 2.500 m
+      rating: Q = 10 (h - 0.5)^2
+      model: slope 0.0009, roughness channel 0.03, plain 0.06
+      stage  gauged  modeled  departure  percent
+      2.000  22.500   25.369     -2.869    -11.3
+      2.500  40.000   35.143     +4.857    +13.8
+      mean +1.3%, root mean square 12.6%
 
+      """
+    expect run_command("{inputs} --upper 2") == CommandResult { stdout }
+  })
+}
+
+test "a rating that's given is used in place of a fitted one" with scenarios {
+  with_tool(() => {
     expect run_command("{inputs} --rating 8 -0.1 1.5").stdout
       .contains("rating: Q = 8 (h + 0.1)^1.5\n")
     expect run_command("{inputs} --rating 8 0 -1").exit_code == 2
@@ -34,5 +47,18 @@ test "gaugings that can't be read are refused" with scenarios {
     write_file("gaugings.csv", "stage,discharge\n1,-2\n")
     expect run_command("{inputs}")
       == refusal("gaugings.csv: discharge: a discharge can't be negative, on line 2")
+  })
+}
+
+test "a survey that doesn't span the highest gauging is refused" with scenarios {
+  with_tool(() => {
+    write_file("gaugings.csv", "stage,discharge\n-2,1\n-1,4\n0,9\n")
+    expect run_command(inputs) == refusal(
+      "the highest gauging, at 0.000 m, isn't above the bed, at 0 m: check the survey's datum"
+    )
+
+    write_file("gaugings.csv", "stage,discharge\n1,1\n2,4\n5.001,25\n")
+    expect run_command(inputs)
+      == refusal("both ends of the survey have to reach 5.001 m, but one is at 5 m")
   })
 }
