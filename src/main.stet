@@ -1,4 +1,4 @@
-// The command line, and all input and output.
+// Reads the command line and the inputs, and starts a session.
 import cli
 import grants
 import io
@@ -6,6 +6,7 @@ import system
 import ./gaugings { Gaugings }
 import ./hydraulics { Model, Slope }
 import ./rating { Finite, Positive, Rating }
+import ./session { Session }
 import ./trial { Trial, UpperCount }
 
 // Extends a rating above its highest gauging.
@@ -53,7 +54,8 @@ fn run(options: Options) {
   gaugings = read_gaugings(options.gaugings.path())
   rating = choose_rating(options, gaugings)
   trial = Trial.new(open_model(options), gaugings, rating)
-  io.write_stdout(trial.summary() + trial.comparison(options.upper))
+  var session = Session { trial, upper: options.upper }
+  session.run()
 }
 
 fn main() -> u8 {

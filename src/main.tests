@@ -1,5 +1,5 @@
 // These tests run the real main on a simulated machine.
-import server/scenarios { CommandResult, run_command, write_file }
+import server/scenarios { CommandResult, run_command, start_command, write_file }
 
 // These follow Q = 10 (h - 0.5)^2 exactly.
 const gaugings_csv = "stage,discharge\n1,2.5\n2.5,40\n1.5,10\n2,22.5\n"
@@ -60,5 +60,38 @@ test "a survey that doesn't span the highest gauging is refused" with scenarios 
     write_file("gaugings.csv", "stage,discharge\n1,1\n2,4\n5.001,25\n")
     expect run_command(inputs)
       == refusal("both ends of the survey have to reach 5.001 m, but one is at 5 m")
+  })
+}
+
+test "each change of slope or roughness stays in the model, and is compared" with scenarios {
+  with_tool(() => {
+    script = "slope 0.0036\n\nroughness channel 0.02\nquit\nnonsense\n"
+    session = run_command("{inputs} --upper 1", input: script)
+    expect session.exit_code == 0
+    expect session.stdout.lines().filter(line => line.starts_with("2.500")) == [
+      "2.500  40.000   35.143     +4.857    +13.8",
+      "2.500  40.000   70.286    -30.286    -43.1",
+      "2.500  40.000  105.429    -65.429    -62.1",
+    ]
+
+    expect session.stdout.contains("model: slope 0.0036, roughness channel 0.02, plain 0.06\n")
+  })
+}
+
+test "a mistake ends a script" with scenarios {
+  with_tool(() => {
+    session = run_command(inputs, input: "compare\nroughness bank 0.1\nslope 0.5\n")
+    expect session.exit_code == 1 and not session.stdout.contains("slope 0.5")
+    expect session.stderr == "extend-rating: line 2: the survey has no zone named bank\n"
+  })
+}
+
+test "a mistake at a terminal can be corrected" with scenarios {
+  with_tool(() => {
+    session = start_command(inputs, has_terminal: true)
+    session.type_text("slope 5\nslope 0.5\nquit\n")
+    expect session.wait_for_exit(1m) == 0
+    expect session.terminal_output().contains("expected slope S, where S is above 0 and at most 1")
+    expect session.terminal_output().contains("model: slope 0.5,")
   })
 }

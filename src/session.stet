@@ -1,0 +1,52 @@
+// Carries out commands from standard input while the model stays open.
+import io
+import ./commands { Command, Mistake }
+import ./trial { Trial, UpperCount }
+
+pub data Session { trial: Trial, upper: UpperCount }
+
+pub data BadLine { line_number: Int, reason: Text }
+
+BadLine is Shown {
+  fn text(self) -> Text { "line {@line_number}: {@reason}" }
+}
+
+// At a terminal, a command that fails is reported and can be typed again. From a script it ends
+// the session, since the later commands would run with the wrong settings.
+pub fn Session.run(edit self) {
+  is_interactive = Terminal.is_terminal(:input)
+  io.write_stdout(@trial.summary() + @trial.comparison(@upper))
+  if is_interactive { io.write_stdout("\n{commands.help}") }
+
+  var input = io.stdin(), line_number = 0
+  loop {
+    if is_interactive { io.write_stdout("> ") }
+    line = input.read_line() else break
+    line_number += 1
+    reply = {
+      command = commands.parse(line) else continue
+      @carry_out(command) else break
+    } catch e {
+      if not is_interactive { fail BadLine { line_number, reason: "{e}" } }
+      io.print_error("{e}")
+      continue
+    }
+
+    io.write_stdout("\n{reply}")
+  }
+}
+
+// Returns the reply, or none if the session is over.
+fn Session.carry_out(edit self, command: Command) -> Text? {
+  match command {
+    :slope(slope) => @trial.model.set_slope(slope)
+    :roughness(zone, roughness) => {
+      if not @trial.model.set_roughness(zone, roughness) { fail Mistake.unknown_zone(zone) }
+    }
+    :compare => {}
+    :help => return commands.help
+    :quit => return none
+  }
+
+  @trial.comparison(@upper)
+}
