@@ -1,12 +1,19 @@
 // What a hydrographer can type while the model is open.
 import ./hydraulics { Roughness, Slope }
 
-pub type Command = slope(Slope) | roughness(zone: Text, value: Roughness) | compare | help | quit
+pub type Command =
+  | slope(Slope)
+  | roughness(zone: Text, value: Roughness)
+  | compare
+  | write
+  | help
+  | quit
 
 pub const help = """
   slope S           try an energy slope, such as 0.001
   roughness ZONE N  try a Manning's n for one zone, such as 0.035
   compare           compare the model with the upper gaugings again
+  write             write the table, and list each gauging's departure
   help              show this list
   quit              close the model
 
@@ -35,6 +42,7 @@ pub fn parse(line: [u8]) -> Command? {
     ["slope", ..] => :slope(parse_slope(words[1..]) else fail Mistake.bad_slope)
     ["roughness", ..] => parse_roughness(words[1..]) else fail Mistake.bad_roughness
     ["compare"] => :compare
+    ["write"] => :write
     ["help"] => :help
     ["quit"] => :quit
     else => fail Mistake.unknown_command

@@ -7,7 +7,9 @@ import ./gaugings { Gaugings }
 import ./hydraulics { Model, Slope }
 import ./rating { Finite, Positive, Rating }
 import ./session { Session }
+import ./stage_table { Step }
 import ./trial { Trial, UpperCount }
+import ./units { Stage }
 
 // Extends a rating above its highest gauging.
 data Options {
@@ -15,6 +17,9 @@ data Options {
   surveys: cli.File,                      // the folder of cross-section surveys
   section: Text,                          // the survey's file name in that folder
   slope: Slope,                           // the first energy slope to try, such as 0.001
+  flood: Stage,                           // the table's last stage, in meters
+  out: cli.File,                          // where the write command saves the table
+  step: Step = 10,                        // millimeters between rows
   rating: (Positive, Finite, Positive)?,  // use Q = C (h - E)^B, and don't fit a rating
   upper: UpperCount = 5,                  // compare the model with the N highest gaugings
 }
@@ -24,6 +29,9 @@ Options is cli.Cli {
   surveys as "--surveys FOLDER",
   section as "--section NAME",
   slope as "--slope S",
+  flood as "--flood STAGE",
+  out as "--out FILE",
+  step as "--step MM",
   rating as "--rating C E B"
 }
 
@@ -50,11 +58,20 @@ fn open_model(options: Options) -> Model {
   }
 }
 
+fn check_output(options: Options) {
+  out = options.out.path()
+  survey: Path = "{options.surveys.path()}/{options.section}"
+  if io.is_same_file(out, options.gaugings.path()) or io.is_same_file(out, survey) {
+    fail Failure { message: "the table would overwrite an input" }
+  }
+}
+
 fn run(options: Options) {
   gaugings = read_gaugings(options.gaugings.path())
   rating = choose_rating(options, gaugings)
-  trial = Trial.new(open_model(options), gaugings, rating)
-  var session = Session { trial, upper: options.upper }
+  trial = Trial.new(open_model(options), gaugings, rating, options.flood)
+  check_output(options)
+  var session = Session { trial, upper: options.upper, step: options.step, out: options.out.path() }
   session.run()
 }
 

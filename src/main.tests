@@ -1,11 +1,14 @@
 // These tests run the real main on a simulated machine.
-import server/scenarios { CommandResult, run_command, start_command, write_file }
+import server/scenarios {
+  CommandResult, check_all_or_nothing, read_file, run_command, start_command, write_file,
+}
 
 // These follow Q = 10 (h - 0.5)^2 exactly.
 const gaugings_csv = "stage,discharge\n1,2.5\n2.5,40\n1.5,10\n2,22.5\n"
 
 const section = "--surveys testdata/surveys --section compound.csv --slope 0.0009"
-const inputs = "{section} --gaugings gaugings.csv"
+const station = "{section} --gaugings gaugings.csv"
+const inputs = "{station} --flood 4 --out table.csv"
 
 fn with_tool(scene: fn()) {
   scenarios.run(main, autostart: false, files: [("gaugings.csv", gaugings_csv)], scene)
@@ -42,7 +45,7 @@ test "a rating that's given is used in place of a fitted one" with scenarios {
 
 test "gaugings that can't be read are refused" with scenarios {
   with_tool(() => {
-    expect run_command("{section} --gaugings lost.csv")
+    expect run_command(inputs.replace("gaugings.csv", "lost.csv"))
       == refusal(`"lost.csv": no such file or folder`)
     write_file("gaugings.csv", "stage,discharge\n1,-2\n")
     expect run_command("{inputs}")
@@ -78,10 +81,10 @@ test "each change of slope or roughness stays in the model, and is compared" wit
   })
 }
 
-test "a mistake ends a script" with scenarios {
+test "a mistake ends a script before it can write a table" with scenarios {
   with_tool(() => {
-    session = run_command(inputs, input: "compare\nroughness bank 0.1\nslope 0.5\n")
-    expect session.exit_code == 1 and not session.stdout.contains("slope 0.5")
+    session = run_command(inputs, input: "compare\nroughness bank 0.1\nwrite\n")
+    expect session.exit_code == 1 and read_file("table.csv") is none
     expect session.stderr == "extend-rating: line 2: the survey has no zone named bank\n"
   })
 }
@@ -93,5 +96,65 @@ test "a mistake at a terminal can be corrected" with scenarios {
     expect session.wait_for_exit(1m) == 0
     expect session.terminal_output().contains("expected slope S, where S is above 0 and at most 1")
     expect session.terminal_output().contains("model: slope 0.5,")
+  })
+}
+
+test "the table is written from the latest settings, and the departures are listed" with scenarios {
+  with_tool(() => {
+    write_file("gaugings.csv", "stage,discharge\n2.5,42\n1,2.25\n")
+    session =
+      run_command("{inputs} --rating 10 0.5 2 --step 1000", input: "write\nslope 0.0036\nwrite\n")
+
+    // By hand, the model gives 70.286 at 2.5 m, 91.233 at 3 m and 180.871 at 4 m.
+    expect read_file("table.csv") == """
+      stage,discharge,source
+      1.000,2.500,measured
+      2.000,22.500,measured
+      2.500,40.000,measured
+      3.000,60.947,extrapolated
+      4.000,150.585,extrapolated
+
+      """
+
+    expect session.exit_code == 0 and session.stderr == ""
+    expect session.stdout.ends_with("""
+      wrote 5 rows to table.csv
+      model: slope 0.0036, roughness channel 0.03, plain 0.06
+      stage  gauged   curve  departure  percent
+      1.000   2.250   2.500     -0.250    -10.0
+      2.500  42.000  40.000     +2.000     +5.0
+      mean -2.5%, root mean square 7.9%
+
+      """)
+  })
+}
+
+test "a flood stage can be anywhere from the lowest gauging to the top of the survey"
+    with scenarios {
+  with_tool(() => {
+    to_flood = "{station} --out table.csv --flood"
+    expect run_command("{to_flood} 1", input: "write").stdout.contains("\n2.500  40.000  40.000 ")
+    expect read_file("table.csv") == "stage,discharge,source\n1.000,2.500,measured\n"
+    expect run_command("{to_flood} 5", input: "write").stdout.contains("wrote 401 rows")
+    expect run_command("{to_flood} 0.999")
+      == refusal("the flood stage is below the lowest gauging, at 1.000 m")
+    expect run_command("{to_flood} 5.001")
+      == refusal("both ends of the survey have to reach 5.001 m, but one is at 5 m")
+    expect run_command("{to_flood} 4.0005").exit_code == 2
+  })
+}
+
+test "the table can't replace the gaugings" with scenarios {
+  with_tool(() => {
+    expect run_command("{station} --flood 4 --out ./gaugings.csv", input: "write")
+      == refusal("the table would overwrite an input")
+    expect read_file("gaugings.csv") == gaugings_csv
+  })
+}
+
+test "whatever fails, the table is the old one or the new one" with scenarios {
+  with_tool(() => {
+    write_file("table.csv", "an older table\n")
+    check_all_or_nothing("{inputs} --step 500", input: "write")
   })
 }

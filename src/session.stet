@@ -1,9 +1,10 @@
 // Carries out commands from standard input while the model stays open.
 import io
 import ./commands { Command, Mistake }
+import ./stage_table { Step }
 import ./trial { Trial, UpperCount }
 
-pub data Session { trial: Trial, upper: UpperCount }
+pub data Session { trial: Trial, upper: UpperCount, step: Step, out: Path }
 
 pub data BadLine { line_number: Int, reason: Text }
 
@@ -44,9 +45,18 @@ fn Session.carry_out(edit self, command: Command) -> Text? {
       if not @trial.model.set_roughness(zone, roughness) { fail Mistake.unknown_zone(zone) }
     }
     :compare => {}
+    :write => return @write()
     :help => return commands.help
     :quit => return none
   }
 
   @trial.comparison(@upper)
+}
+
+// Saves the table, whole or not at all, and returns the report on it.
+fn Session.write(self) -> Text {
+  extended = @trial.extend(@step)
+  io.save_or_print(@out, add => add(extended.stage_table.to_csv()))
+  rows = extended.stage_table.rows.size.with_noun("row", "rows")
+  "wrote {rows} to {@out}\n{@trial.report(extended.curve)}"
 }

@@ -1,16 +1,27 @@
 // A station's gaugings and rating, with the open model that's being matched to them.
+import ./curve { Curve }
 import ./departures { Departure, listing }
 import ./gaugings { Gaugings }
 import ./hydraulics { Model }
 import ./rating { Rating }
-import ./units { Discharge, Stage, TooLarge, rounded_discharge }
+import ./stage_table { StageTable, Step }
+import ./units { Discharge, Meters, Stage, TooLarge, rounded_discharge }
 
 pub type UpperCount = Int where it >= 1, "there has to be at least one upper gauging"
 
-pub type Trial { pub model: Model, pub readonly gaugings: Gaugings, pub readonly rating: Rating }
+pub type Trial {
+  pub model: Model,
+  pub readonly gaugings: Gaugings,
+  pub readonly rating: Rating,
+  pub readonly flood: Stage,
+}
+  claim @gaugings.lowest() <= @flood
 
-// A way in which the survey doesn't suit the stages that it's needed for.
-pub type Mismatch = above_survey(stage: Stage, top: F64) | dry_at_join(join: Stage, bed: F64)
+// A way in which the survey, the gaugings and the flood stage don't fit together.
+pub type Mismatch =
+  | above_survey(stage: Stage, top: F64)
+  | dry_at_join(join: Stage, bed: F64)
+  | flood_below_gaugings(lowest: Stage)
 
 Mismatch is Shown {
   fn text(self) -> Text {
@@ -18,19 +29,29 @@ Mismatch is Shown {
       :above_survey(stage, top) =>
         "both ends of the survey have to reach {stage} m, but one is at {top} m"
       :dry_at_join(join, bed) => "the highest gauging, at {join} m, isn't above the bed, at {bed} m: check the survey's datum"
+      :flood_below_gaugings(lowest) => "the flood stage is below the lowest gauging, at {lowest} m"
     }
   }
 }
 
-pub fn Trial.new(take model: Model, take gaugings: Gaugings, rating: Rating) -> Trial {
+pub fn Trial.new(
+  take model: Model,
+  take gaugings: Gaugings,
+  rating: Rating,
+  flood: Stage,
+) -> Trial {
   extent = model.extent()
   join = gaugings.highest()
   if F64(join) <= extent.bed { fail Mismatch.dry_at_join(join, extent.bed) }
-  if F64(join) > extent.top { fail Mismatch.above_survey(join, extent.top) }
-  Trial { model, gaugings, rating }
+  if flood < gaugings.lowest() { fail Mismatch.flood_below_gaugings(gaugings.lowest()) }
+  highest = max(join, flood)
+  if F64(highest) > extent.top { fail Mismatch.above_survey(highest, extent.top) }
+  Trial { model, gaugings, rating, flood }
 }
 
 fn Trial.modeled(self, stages: [Stage]) -> List<Discharge> {
+  claim if succeeds { result.size == stages.size }
+
   @model.discharges(stages.map(stage => F64(stage)))
     .map(discharge => rounded_discharge(discharge) else fail TooLarge {})
 }
@@ -52,4 +73,42 @@ pub fn Trial.comparison(self, count: UpperCount) -> Text {
   departures =
     List.filled_by(upper.size, i => Departure { gauging: upper[i], expected: modeled[i] })
   @settings() + listing(departures, "modeled")
+}
+
+pub data Extended { curve: Curve, stage_table: StageTable }
+
+// Extends the rating to the flood stage with the model as it stands.
+pub fn Trial.extend(self, step: Step) -> Extended {
+  claim if succeeds { result.stage_table.rows.last()?.stage == @flood }
+
+  // A row that some gauging reaches is the rating's own, and no other row passes for measured.
+  claim if succeeds {
+    every row in result.stage_table.rows {
+      if any gauging in @gaugings.by_stage { row.stage <= gauging.stage } {
+        row.source == :measured and @rating.discharge(row.stage) == row.discharge
+      } else {
+        row.source == :extrapolated
+          and result.curve.extension.get((row.stage - @gaugings.highest()).units) == row.discharge
+      }
+    }
+  }
+
+  // There's no step at the joining stage.
+  claim if succeeds {
+    @rating.discharge(@gaugings.highest()) == result.curve.extension[0]
+  }
+
+  join = @gaugings.highest()
+  rise = max(@flood, join) - join
+  stages = List<Stage>.filled_by(rise.units + 1, i => join + Meters.units(i))
+  curve = Curve.new(@rating, @gaugings, @modeled(stages))
+  stage_table = StageTable.new(curve, @flood, step)
+  Extended { curve, stage_table }
+}
+
+// Lists every gauging's departure from the final curve.
+pub fn Trial.report(self, curve: Curve) -> Text {
+  departures =
+    @gaugings.by_stage.map(gauging => Departure { gauging, expected: curve.at(gauging.stage) })
+  @settings() + listing(departures, "curve")
 }

@@ -1,10 +1,37 @@
 #!/bin/sh
-# Tests the built program, $PROGRAM. It runs in an empty folder.
+# Tests the built program, $PROGRAM, on real files. It runs in an empty folder.
 set -eu
 
-printf 'stage,discharge\n1,2.5\n1.5,10\n2,22.5\n2.5,40\n' > gaugings.csv
 mkdir surveys
+printf 'stage,discharge\n1,2.5\n1.5,10\n2,22.5\n2.5,40\n' > gaugings.csv
 printf 'offset,elevation,zone,roughness\n0,6,channel,0.03\n0,0\n10,0\n10,6\n' > surveys/flume.csv
-"$PROGRAM" --gaugings gaugings.csv --surveys surveys --section flume.csv --slope 0.0009 < /dev/null > out
-grep -qxF 'rating: Q = 10 (h - 0.5)^2' out
-grep -qxF '2.500  40.000   35.143     +4.857    +13.8' out
+
+# Writes a table from the survey $1 to the file $2.
+write_table() {
+  echo write | "$PROGRAM" --gaugings gaugings.csv --surveys surveys --section "$1" \
+    --slope 0.0009 --flood 3 --step 1000 --out "$2" > out 2> err
+}
+
+# Takes the message that's expected, and then write_table's arguments.
+expect_refusal() {
+  code=0
+  write_table "$2" "$3" || code=$?
+  [ "$code" = 1 ] && grep -qF "$1" err || { echo "expected '$1', but got $code: $(cat err)"; exit 1; }
+}
+
+write_table flume.csv table.csv
+diff - table.csv <<END
+stage,discharge,source
+1.000,2.500,measured
+2.000,22.500,measured
+2.500,40.000,measured
+3.000,50.474,extrapolated
+END
+
+ln -s gaugings.csv link.csv
+expect_refusal 'would overwrite an input' flume.csv link.csv
+expect_refusal 'would overwrite an input' flume.csv surveys/flume.csv
+
+# The C model can't follow a link out of its folder, even to a file that the command may read.
+ln -s ../gaugings.csv surveys/escape.csv
+expect_refusal 'escape.csv: Permission denied' escape.csv table.csv
