@@ -5,18 +5,20 @@ import ./rating { Rating }
 import ./units { Discharge, Meters, Stage, TooLarge }
 
 // `measured` runs from the lowest gauging to the joining stage, and `extension` runs on from there.
-// Both include the joining stage.
+// Both include the joining stage. `modeled` is what the model gave at the extension's stages.
 pub type Curve {
   pub readonly rating: Rating,
   pub readonly lowest: Stage,
   pub readonly join: Stage,
   pub readonly measured: List<Discharge>,
   pub readonly extension: List<Discharge>,
+  pub readonly modeled: List<Discharge>,
 }
   claim @lowest <= @join and @measured.size == (@join - @lowest).units + 1 and @extension.size > 0
   claim follows_rating(@measured, @rating, @lowest)
   claim @extension[0] == @measured[@measured.size - 1]
   claim never_falls(@measured) and never_falls(@extension)
+  claim continues(@extension, @modeled)
 
 spec fn follows_rating(discharges: [Discharge], rating: Rating, from: Stage) -> Bool {
   every i, discharge in discharges {
@@ -44,14 +46,14 @@ pub fn Curve.new(rating: Rating, gaugings: Gaugings, modeled: [Discharge]) -> Cu
     identical(result.rating, rating)
       and result.lowest == gaugings.lowest()
       and result.join == gaugings.highest()
-      and continues(result.extension, modeled)
+      and result.modeled == modeled
   }
 
   lowest = gaugings.lowest()
   join = gaugings.highest()
   measured = tabulate(rating, lowest, join)
   extension = extend(measured[measured.size - 1], modeled)
-  Curve { rating, lowest, join, measured, extension }
+  Curve { rating, lowest, join, measured, extension, modeled }
 }
 
 fn tabulate(rating: Rating, from: Stage, to: Stage) -> List<Discharge> {
@@ -128,4 +130,17 @@ pub fn Curve.at(self, stage: Stage) -> Discharge {
   } else {
     @extension[(stage - @join).units]
   }
+}
+
+// The first and last stages at which the curve is held level because the model has fallen.
+pub fn Curve.held_range(self) -> (Meters, Meters)? {
+  var range: (Meters, Meters)? = none
+  for i, discharge in @extension {
+    if discharge - @extension[0] > @modeled[i] - @modeled[0] {
+      stage = @join + Meters.units(i)
+      range = (range?.0 else stage, stage)
+    }
+  }
+
+  range
 }

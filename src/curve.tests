@@ -25,3 +25,8 @@ test "a discharge that's too large is refused" {
   expect Curve.new(Rating { ..square, exponent: 100.0 }, two_gaugings(), [1]) fails TooLarge {}
   expect Curve.new(square, two_gaugings(), [0, Flow.units(Int.max_value())]) fails TooLarge {}
 }
+
+test "a curve knows where it's held level" {
+  expect Curve.new(square, two_gaugings(), [50, 50, 51]).held_range() is none
+  expect Curve.new(square, two_gaugings(), [50, 52, 3, 53, 51, 53]).held_range() == (2.502, 2.504)
+}

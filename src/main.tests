@@ -31,7 +31,10 @@ test "the upper gaugings are compared with the model" with scenarios {
       mean +1.3%, root mean square 12.6%
 
       """
-    expect run_command("{inputs} --upper 2") == CommandResult { stdout }
+    expect run_command("{inputs} --upper 2") == CommandResult {
+      stdout,
+      stderr: "warning: no table was written: the write command does that\n",
+    }
   })
 }
 
@@ -120,6 +123,7 @@ test "the table is written from the latest settings, and the departures are list
     expect session.stdout.ends_with("""
       wrote 5 rows to table.csv
       model: slope 0.0036, roughness channel 0.03, plain 0.06
+      join: at 2.500 m the model's 70.286 is shifted to the rating's 40.000
       stage  gauged   curve  departure  percent
       1.000   2.250   2.500     -0.250    -10.0
       2.500  42.000  40.000     +2.000     +5.0
@@ -156,5 +160,24 @@ test "whatever fails, the table is the old one or the new one" with scenarios {
   with_tool(() => {
     write_file("table.csv", "an older table\n")
     check_all_or_nothing("{inputs} --step 500", input: "write")
+  })
+}
+
+test "a change that the table doesn't have is pointed out" with scenarios {
+  change = each("slope 0.002", "roughness plain 0.1")
+  with_tool(() => {
+    expect run_command(inputs, input: "write\n{change}\n").stderr
+      == "warning: the model has changed since the table was written\n"
+    expect run_command(inputs, input: "write\ncompare\nhelp\n").stderr == ""
+  })
+}
+
+test "where the model's discharge falls, the table stays level and says so" with scenarios {
+  with_tool(() => {
+    session = run_command("{inputs.replace("compound", "bench")} --step 250", input: "write")
+    expect session.stderr
+      == "warning: the model's discharge falls between 3.001 m and 3.395 m, so the table is held level where it does\n"
+    expect read_file("table.csv") is some(rows)
+      and rows.contains("3.000,50.474,extrapolated\n3.250,50.474,extrapolated\n3.500,58.")
   })
 }

@@ -4,7 +4,20 @@ import ./commands { Command, Mistake }
 import ./stage_table { Step }
 import ./trial { Trial, UpperCount }
 
-pub data Session { trial: Trial, upper: UpperCount, step: Step, out: Path }
+// How the saved table stands to the model.
+pub table TableState | warning: Str? {
+  unwritten          | "no table was written: the write command does that"
+  outdated           | "the model has changed since the table was written"
+  current            | none
+}
+
+pub data Session {
+  trial: Trial,
+  upper: UpperCount,
+  step: Step,
+  out: Path,
+  table_state: TableState = :unwritten,
+}
 
 pub data BadLine { line_number: Int, reason: Text }
 
@@ -35,14 +48,20 @@ pub fn Session.run(edit self) {
 
     io.write_stdout("\n{reply}")
   }
+
+  if @table_state.warning is some(warning) { warn(warning) }
 }
 
 // Returns the reply, or none if the session is over.
 fn Session.carry_out(edit self, command: Command) -> Text? {
   match command {
-    :slope(slope) => @trial.model.set_slope(slope)
+    :slope(slope) => {
+      @trial.model.set_slope(slope)
+      @note_change()
+    }
     :roughness(zone, roughness) => {
       if not @trial.model.set_roughness(zone, roughness) { fail Mistake.unknown_zone(zone) }
+      @note_change()
     }
     :compare => {}
     :write => return @write()
@@ -53,10 +72,23 @@ fn Session.carry_out(edit self, command: Command) -> Text? {
   @trial.comparison(@upper)
 }
 
+fn Session.note_change(edit self) {
+  if @table_state is :current { @table_state = :outdated }
+}
+
 // Saves the table, whole or not at all, and returns the report on it.
-fn Session.write(self) -> Text {
+fn Session.write(edit self) -> Text {
   extended = @trial.extend(@step)
   io.save_or_print(@out, add => add(extended.stage_table.to_csv()))
+  @table_state = :current
+  if extended.curve.held_range() is some((first, last)) {
+    warn(
+      "the model's discharge falls between {first} m and {last} m, so the table is held level where it does"
+    )
+  }
+
   rows = extended.stage_table.rows.size.with_noun("row", "rows")
   "wrote {rows} to {@out}\n{@trial.report(extended.curve)}"
 }
+
+fn warn(message: Str) { io.print_error("warning: {message}") }

@@ -106,9 +106,10 @@ pub fn Trial.extend(self, step: Step) -> Extended {
   Extended { curve, stage_table }
 }
 
-// Lists every gauging's departure from the final curve.
+// Says how the model was joined on, and lists every gauging's departure from the final curve.
 pub fn Trial.report(self, curve: Curve) -> Text {
   departures =
     @gaugings.by_stage.map(gauging => Departure { gauging, expected: curve.at(gauging.stage) })
-  @settings() + listing(departures, "curve")
+  joining = "join: at {curve.join} m the model's {curve.modeled[0]} is shifted to the rating's {curve.extension[0]}\n"
+  @settings() + joining + listing(departures, "curve")
 }
