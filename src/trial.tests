@@ -1,0 +1,84 @@
+// These tests run the real C model, and check the table's text against the rules in NOTES.md.
+import grants
+import sim
+import ./gaugings { Gauging }
+import ./hydraulics { Roughness, Slope }
+import ./stage_table { StageTable }
+
+table Survey | top_mm: Int {
+  bench      | 5000
+  compound   | 5000
+  uneven     | 5200
+}
+
+// These stages are above the bed and below the top of every survey.
+type GaugedMm = Int where 1 <= it <= 5000
+
+fn open_survey(survey: Survey, slope: Slope) -> Model {
+  Model.open(grants.readable("testdata/surveys"), "{survey.name}.csv", slope)
+}
+
+const square = Rating { coefficient: 10.0, zero_flow: 0.0, exponent: 2.0 }
+
+// A row as a reader of the file sees it, in millimeters and liters per second.
+type Printed { stage: Int, discharge: Int, source: Text }
+
+fn read_back(stage_table: StageTable) -> List<Printed> {
+  stage_table.to_csv().lines()[1..].map(line => {
+    [stage, discharge, source] = line.split(',').list() else panic("a row has three cells")
+    Printed { stage: thousandths(stage), discharge: thousandths(discharge), source }
+  })
+}
+
+fn thousandths(number: Str) -> Int {
+  expect number.cut('.').1?.size == 3
+  number.replace(".", "").to_int() else panic("it's a number")
+}
+
+test "the written table matches a plain reading of the rules" (
+  survey: Survey,
+  slope: Slope,
+  roughness: Roughness,
+  gauged: [GaugedMm; 3],
+  step: Step,
+) {
+  var model = open_survey(survey, slope)
+  expect model.set_roughness(model.zones()[0].name, roughness)
+  lowest = gauged.min() else panic("there are three")
+  join = gauged.max() else panic("there are three")
+  flood = lowest + Sim.below(survey.top_mm - lowest + 1)
+  modeled = model.discharges(List.filled_by(survey.top_mm + 1, mm => F64(mm) / 1000.0))
+  gaugings = Gaugings.of(gauged.map(mm => Gauging { stage: Meters.units(mm), discharge: 1.0 }))
+  rows = read_back(Trial.new(model, gaugings, square, Meters.units(flood)).extend(step).stage_table)
+
+  stages = List.filled_by(flood - lowest + 1, i => lowest + i)
+  expect rows.map(row => row.stage)
+    == stages.filter(mm => mm % step == 0 or [lowest, join, flood].has(mm))
+  expect rows.map(row => row.discharge).is_sorted()
+
+  // In these units, Q = 10 h^2 is mm^2 / 100. Each rounding moves a value by up to half a liter.
+  var peak = modeled[join], reached = join
+  for row in rows {
+    if row.stage <= join {
+      expect row.source == "measured" and (100 * row.discharge - row.stage * row.stage).abs() <= 50
+      continue
+    }
+
+    for mm in reached..=row.stage { peak = max(peak, modeled[mm]) }
+    reached = row.stage
+    expected = F64(join * join) / 100.0 + 1000.0 * (peak - modeled[join])
+    expect row.source == "extrapolated" and (F64(row.discharge) - expected).abs() <= 1.5
+  }
+}
+
+test "a flood can reach the very top of a survey" {
+  gaugings = Gaugings.of([Gauging { stage: 1, discharge: 10.0 }])
+  trial = Trial.new(open_survey(:uneven, 0.001), gaugings, square, 5.2)
+  expect trial.extend(10).stage_table.rows.last()?.stage == 5.2
+}
+
+test "the model's largest discharge is finite, and is refused as too large to write" {
+  model = Model.open(grants.readable("testdata/surveys"), "vast.csv", 1.0)
+  gaugings = Gaugings.of([Gauging { stage: 10_000, discharge: 10.0 }])
+  expect Trial.new(model, gaugings, square, 10_000).extend(10) fails TooLarge {}
+}
