@@ -1,4 +1,6 @@
 // These tests call the real C code, in its sandbox.
+import sim
+import tasks
 import ./units { Stage }
 
 fn open_survey(name: Str) -> Model {
@@ -116,4 +118,12 @@ test "any slope and roughness give a finite discharge" (
   model.set_slope(slope)
   expect model.set_roughness("channel", roughness)
   expect model.discharges([F64(stage)])[0].is_finite()
+}
+
+// The command never passes such a stage, but it's a way to get a bad answer from the real C code.
+test "a discharge that isn't finite never reaches Stet code" {
+  sim.allow_panics(1)
+  stage = each(F64.nan(), 1e300)
+  expect tasks.isolated(() => open_survey("compound.csv")
+    .discharges([1.0, stage])) fails tasks.StopReport { reason: :panic, .. }
 }
