@@ -54,7 +54,7 @@ fn choose_rating(options: Options, gaugings: Gaugings) -> Rating {
 
 fn open_model(options: Options) -> Model {
   Model.open(grants.readable(options.surveys.path()), options.section, options.slope) catch e {
-    fail Failure { message: "{options.section}: {e.message}" }
+    fail Failure { message: "{options.surveys.path()}/{options.section}: {e.message}" }
   }
 }
 

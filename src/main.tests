@@ -181,3 +181,10 @@ test "where the model's discharge falls, the table stays level and says so" with
       and rows.contains("3.000,50.474,extrapolated\n3.250,50.474,extrapolated\n3.500,58.")
   })
 }
+
+test "a survey that can't be read is named with its folder" with scenarios {
+  with_tool(() => {
+    expect run_command(inputs.replace("compound", "lost"))
+      == refusal("testdata/surveys/lost.csv: No such file or directory")
+  })
+}
