@@ -18,3 +18,23 @@
 5. A row is marked as measured only if some gauging is at least as high, and otherwise as extrapolated.
 6. No discharge from the C model is used unless it's finite and not negative.
 7. My gaugings and survey are never overwritten, and the C model can read no data but the survey folder.
+
+## Other rules
+- The table starts at the lowest gauging. It has a row there, at the highest gauging, at the flood
+  stage and at each multiple of `--step`, but none above the flood stage.
+- The flood stage may be below the highest gauging, but not below the lowest.
+- Discharges are rounded to 0.001 m³/s. A stage that isn't a whole number of millimeters is refused.
+- The fit is by least squares on logarithms, and needs flow at three different stages. A gauging with
+  no flow is listed, but isn't fitted.
+- The fitted stage of zero flow lies between 1 mm and ten times the gauged range below the lowest flow.
+- The printed formula is exactly the one that's used, so passing it to `--rating` repeats a table.
+- A departure is the gauged discharge less the curve's, and its percentage is of the curve's.
+- The highest gauging has to be above the survey's bed, and no higher than either of its ends.
+- All ground below the water level carries flow, even a hollow behind a bank.
+- A slope is above 0 and at most 1, and a roughness is from 0.001 to 10. Stages and elevations are
+  within 10,000 m of the datum, and offsets within 10,000 km. These keep the model's answers finite.
+- Only `write` saves anything, and it replaces the table. Changes of roughness aren't saved to the
+  survey. A session that ends with no table, or an outdated one, gives a warning.
+- A command that fails at a terminal can be typed again. From a pipe or a file, it ends the session.
+- In a command, `#` starts a comment.
+- The exit code is 2 for a wrong command line, and 1 for an input or a command that fails.
