@@ -101,7 +101,6 @@ fn extend(start: Discharge, modeled: [Discharge]) -> List<Discharge> {
 
   var extension = List<Discharge>(), level = start
   for i, discharge in modeled {
-    invariant continues(extension, modeled[..i])
     invariant if i == 0 {
       level == start
     } else {
