@@ -32,8 +32,9 @@ spec fn never_falls(discharges: [Discharge]) -> Bool {
   }
 }
 
-// A power law rises, so only rounding in a nearly flat one could cause this.
-pub data RatingFalls { stage: Stage }
+// A power law rises, so only rounding in a nearly flat one could cause this. No such rating is
+// known, but `pow` doesn't promise that there's none.
+pub data RatingFalls { stage: Meters }
 
 RatingFalls is Shown {
   fn text(self) -> Text { "the rating's discharge falls at {@stage} m" }
@@ -52,6 +53,7 @@ pub fn Curve.new(rating: Rating, gaugings: Gaugings, modeled: [Discharge]) -> Cu
   lowest = gaugings.lowest()
   join = gaugings.highest()
   measured = tabulate(rating, lowest, join)
+  refuse_fall(measured, lowest)
   extension = extend(measured[measured.size - 1], modeled)
   Curve { rating, lowest, join, measured, extension, modeled }
 }
@@ -59,20 +61,26 @@ pub fn Curve.new(rating: Rating, gaugings: Gaugings, modeled: [Discharge]) -> Cu
 fn tabulate(rating: Rating, from: Stage, to: Stage) -> List<Discharge> {
   require from <= to
   claim if succeeds {
-    result.size == (to - from).units + 1
-      and follows_rating(result, rating, from)
-      and never_falls(result)
+    result.size == (to - from).units + 1 and follows_rating(result, rating, from)
   }
 
   var discharges = List<Discharge>()
   for i in 0..(to - from).units + 1 {
     stage: Stage = from + Meters.units(i)
     discharge = rating.discharge(stage) else fail TooLarge {}
-    if discharges.last() is some(below) and discharge < below { fail RatingFalls { stage } }
     discharges.push(discharge)
   }
 
   discharges
+}
+
+// `discharges` has one for each millimeter, starting at `from`.
+fn refuse_fall(discharges: [Discharge], from: Stage) {
+  claim succeeds == never_falls(discharges)
+
+  for i in 1..discharges.size {
+    if discharges[i] < discharges[i - 1] { fail RatingFalls { stage: from + Meters.units(i) } }
+  }
 }
 
 // The extension gains just what the model has gained since the joining stage. Where that would

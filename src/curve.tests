@@ -30,3 +30,18 @@ test "a curve knows where it's held level" {
   expect Curve.new(square, two_gaugings(), [50, 50, 51]).held_range() is none
   expect Curve.new(square, two_gaugings(), [50, 52, 3, 53, 51, 53]).held_range() == (2.502, 2.504)
 }
+
+test "a rating that falls is refused, at the first stage where it does" {
+  expect refuse_fall([5, 4.999], 1) fails RatingFalls { stage: 1.001 }
+  expect refuse_fall([1, 2, 2, 1.999, 3, 0], -0.001) fails RatingFalls { stage: 0.002 }
+  expect refuse_fall([1, 2, 3, 0], 9999.997) fails RatingFalls { stage: 10_000 }
+  expect "{RatingFalls { stage: 1.5 }}" == "the rating's discharge falls at 1.500 m"
+}
+
+test "a rating that's level isn't refused" {
+  expect refuse_fall([0, 0, 1, 1], 1) succeeds
+
+  // There's no flow up to 2 m, and then nearly the same at every stage.
+  flat = Rating { coefficient: 1e15, zero_flow: 2.0, exponent: each(1e-5, 1e-13, 1e-300) }
+  expect Curve.new(flat, two_gaugings(), [1]) succeeds
+}
