@@ -13,10 +13,28 @@ pub type StageTable { pub readonly rows: List<Row> }
     @rows[i - 1].stage < @rows[i].stage and @rows[i - 1].discharge <= @rows[i].discharge
   }
 
-// Has a row at the lowest gauging, the joining stage, the flood stage and each multiple of `step`
-// millimeters, but none above the flood stage.
+// A row is due at the lowest gauging, the joining stage, the flood stage and each multiple of
+// `step` millimeters, but never above the flood stage.
+pub spec fn is_due(stage: Stage, lowest: Stage, join: Stage, flood: Stage, step: Step) -> Bool {
+  is_landmark = stage == lowest or stage == join or stage == flood
+  lowest <= stage <= flood and (is_landmark or stage.units % step == 0)
+}
+
+pub spec fn has_stage(rows: [Row], stage: Stage) -> Bool {
+  any row in rows { row.stage == stage }
+}
+
 pub fn StageTable.new(curve: Curve, flood: Stage, step: Step) -> StageTable {
   require curve.covers(flood)
+  claim never panics
+
+  // It has every row that's due, and no other.
+  claim every stage: Stage {
+    if is_due(stage, curve.lowest, curve.join, flood, step) { has_stage(result.rows, stage) }
+  }
+
+  claim every row in result.rows { is_due(row.stage, curve.lowest, curve.join, flood, step) }
+
   claim result.rows.size > 0 and result.rows[0].stage == curve.lowest
   claim result.rows[result.rows.size - 1].stage == flood
   claim if curve.join <= flood {
@@ -34,6 +52,24 @@ pub fn StageTable.new(curve: Curve, flood: Stage, step: Step) -> StageTable {
 
   var rows = List<Row>()
   for millimeters in curve.lowest.units..flood.units + 1 {
+    invariant every below: Stage {
+      if below.units < millimeters and is_due(below, curve.lowest, curve.join, flood, step) {
+        has_stage(rows, below)
+      }
+    }
+
+    invariant if millimeters == curve.lowest.units {
+      rows.size == 0
+    } else {
+      rows.size > 0 and rows[0].stage == curve.lowest
+    }
+
+    invariant every row in rows {
+      row.stage.units < millimeters and is_due(row.stage, curve.lowest, curve.join, flood, step)
+    }
+
+    invariant if millimeters > flood.units { rows.size > 0 and rows[rows.size - 1].stage == flood }
+
     stage: Stage = Meters.units(millimeters)
     if millimeters % step == 0 or stage == curve.lowest or stage == curve.join or stage == flood {
       source: Source = if stage <= curve.join { :measured } else { :extrapolated }

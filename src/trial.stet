@@ -4,7 +4,7 @@ import ./departures { Departure, listing }
 import ./gaugings { Gaugings }
 import ./hydraulics { Model }
 import ./rating { Rating }
-import ./stage_table { StageTable, Step }
+import ./stage_table { StageTable, Step, has_stage, is_due }
 import ./units { Discharge, Meters, Stage, TooLarge, rounded_discharge }
 
 pub type UpperCount = Int where it >= 1, "there has to be at least one upper gauging"
@@ -80,6 +80,14 @@ pub data Extended { curve: Curve, stage_table: StageTable }
 // Extends the rating to the flood stage with the model as it stands.
 pub fn Trial.extend(self, step: Step) -> Extended {
   claim if succeeds { result.stage_table.rows.last()?.stage == @flood }
+
+  // The table has every row that's due, and no other.
+  claim if succeeds {
+    every stage: Stage {
+      has_stage(result.stage_table.rows, stage)
+        == is_due(stage, @gaugings.lowest(), @gaugings.highest(), @flood, step)
+    }
+  }
 
   // A row that some gauging reaches is the rating's own, and no other row passes for measured.
   claim if succeeds {
