@@ -127,3 +127,22 @@ test "a discharge that isn't finite never reaches Stet code" {
   expect tasks.isolated(() => open_survey("compound.csv")
     .discharges([1.0, stage])) fails tasks.StopReport { reason: :panic, .. }
 }
+
+test "each answer is for the stage in the same place, whatever else is asked" (
+  stages: List<Stage>,
+) {
+  model = open_survey("uneven.csv")
+  meters = stages.map(stage => F64(stage)) + [4.0, 1.0, 4.0, 2.5]
+  expect model.discharges(meters) == meters.map(stage => model.discharges([stage])[0])
+}
+
+test "an answer that's negative, or has the wrong size, never reaches Stet code" {
+  sim.allow_panics(1)
+  model = open_survey("compound.csv")
+  Model.discharges.answer_next([0.0])
+  expect tasks.isolated(() => model.discharges([1.0])) == [0.0]
+
+  answer: List<F64> = each([-0.0001], [], [1.0, 2.0])
+  Model.discharges.answer_next(answer)
+  expect tasks.isolated(() => model.discharges([1.0])) fails tasks.StopReport { reason: :panic, .. }
+}

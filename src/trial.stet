@@ -49,8 +49,25 @@ pub fn Trial.new(
   Trial { model, gaugings, rating, flood }
 }
 
+// The C model was asked about this stage, and this is its answer to the nearest liter per second.
+// That answer was finite and not negative.
+spec fn model_gave(stage: Meters, discharge: Discharge) -> Bool {
+  any Model.discharges(_, stages) returned answers {
+    any i in 0..stages.size {
+      identical(stages[i], F64(stage))
+        and answers.get(i) is some(answer)
+        and answer.is_finite()
+        and answer >= 0.0
+        and rounded_discharge(answer) == discharge
+    }
+  }
+}
+
 fn Trial.modeled(self, stages: [Stage]) -> List<Discharge> {
   claim if succeeds { result.size == stages.size }
+  claim if succeeds {
+    every i, stage in stages { model_gave(stage, result[i]) }
+  }
 
   @model.discharges(stages.map(stage => F64(stage)))
     .map(discharge => rounded_discharge(discharge) else fail TooLarge {})
@@ -68,6 +85,11 @@ fn Trial.settings(self) -> Text {
 
 // Shows how far the `count` highest gaugings are from the model as it stands.
 pub fn Trial.comparison(self, count: UpperCount) -> Text {
+  claim before listing(listed, _) {
+    identical(listed.map(departure => departure.gauging), @gaugings.by_stage.last_items(count))
+      and every departure in listed { model_gave(departure.gauging.stage, departure.expected) }
+  }
+
   upper = @gaugings.by_stage.last_items(count)
   modeled = @modeled(upper.map(gauging => gauging.stage))
   departures =
@@ -97,6 +119,25 @@ pub fn Trial.extend(self, step: Step) -> Extended {
       } else {
         row.source == :extrapolated
           and result.curve.extension.get((row.stage - @gaugings.highest()).units) == row.discharge
+      }
+    }
+  }
+
+  // The extension is built from the model's discharge at each millimeter's own stage.
+  claim if succeeds {
+    every i, discharge in result.curve.modeled {
+      model_gave(@gaugings.highest() + Meters.units(i), discharge)
+    }
+  }
+
+  // A flood is never understated: a row has at least the rating's discharge at the join, and all
+  // that the model gains from there to the row's own stage.
+  claim if succeeds {
+    every row in result.stage_table.rows {
+      if row.source == :extrapolated {
+        result.curve.modeled.get((row.stage - @gaugings.highest()).units) is some(at_row)
+          and model_gave(row.stage, at_row)
+          and row.discharge >= result.curve.extension[0] + at_row - result.curve.modeled[0]
       }
     }
   }
