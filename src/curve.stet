@@ -40,9 +40,36 @@ RatingFalls is Shown {
   fn text(self) -> Text { "the rating's discharge falls at {@stage} m" }
 }
 
+// The limit is billions of times the flow of any river.
+pub spec fn is_in_range(discharge: Discharge?) -> Bool {
+  discharge is some(flow) and flow <= 1_000_000_000_000_000
+}
+
+// Between these stages, the rating's discharge is in range and never falls.
+pub spec fn is_sound(rating: Rating, from: Stage, to: Stage) -> Bool {
+  every high: Stage {
+    if from <= high <= to {
+      is_in_range(rating.discharge(high)) and every low: Stage {
+        if from <= low <= high
+            and rating.discharge(low) is some(lower)
+            and rating.discharge(high) is some(upper) {
+          lower <= upper
+        }
+      }
+    }
+  }
+}
+
 // `modeled` has the model's discharge at the highest gauging, and at each millimeter above it.
 pub fn Curve.new(rating: Rating, gaugings: Gaugings, modeled: [Discharge]) -> Curve {
   require modeled.size > 0
+  proved require modeled.size > 0
+  claim never panics
+  claim if is_sound(rating, gaugings.lowest(), gaugings.highest())
+      and every discharge in modeled { is_in_range(discharge) } {
+    succeeds
+  }
+
   claim if succeeds {
     identical(result.rating, rating)
       and result.lowest == gaugings.lowest()
@@ -60,6 +87,7 @@ pub fn Curve.new(rating: Rating, gaugings: Gaugings, modeled: [Discharge]) -> Cu
 
 fn tabulate(rating: Rating, from: Stage, to: Stage) -> List<Discharge> {
   require from <= to
+  claim if is_sound(rating, from, to) { succeeds and never_falls(result) }
   claim if succeeds {
     result.size == (to - from).units + 1 and follows_rating(result, rating, from)
   }

@@ -1,3 +1,4 @@
+import ./gaugings { Gauging }
 import ./units { Flow }
 
 const square = Rating { coefficient: 10.0, zero_flow: 0.5, exponent: 2.0 }
@@ -44,4 +45,22 @@ test "a rating that's level isn't refused" {
   // There's no flow up to 2 m, and then nearly the same at every stage.
   flat = Rating { coefficient: 1e15, zero_flow: 2.0, exponent: each(1e-5, 1e-13, 1e-300) }
   expect Curve.new(flat, two_gaugings(), [1]) succeeds
+}
+
+type Coefficient = F64 where 1e-4 <= it <= 1e5
+type Exponent = F64 where 0.1 <= it <= 5.0
+type Millimeters = Int where -5000 <= it <= 5000
+
+// The proof that valid inputs give a table supposes that the rating is sound, and stops at `pow`.
+test "a rating like a river's is never refused" (
+  coefficient: Coefficient,
+  exponent: Exponent,
+  zero_flow: Millimeters,
+  gauged: [Millimeters; 2],
+) {
+  datum = each(0, 4_321_000)
+  rating = Rating { coefficient, zero_flow: F64(datum + zero_flow) / 1000.0, exponent }
+  gaugings =
+    Gaugings.of(gauged.map(mm => Gauging { stage: Meters.units(datum + mm), discharge: 1.0 }))
+  expect Curve.new(rating, gaugings, [1]) succeeds
 }

@@ -11,8 +11,11 @@ pub type Slope = F64 where 0.0 < it <= 1.0, "a slope has to be above 0 and at mo
 // A part of the section with one roughness, such as the channel or a floodplain.
 pub data Zone { name: Text, roughness: Roughness }
 
-// `bed` is the lowest ground, and `top` is the lower end of the survey. Both are in meters.
-pub data Extent { bed: F64, top: F64 }
+// In meters. The range also stops a NaN from C, which no flood would count as being above.
+pub type Elevation = F64 where -10_000.0 <= it <= 10_000.0
+
+// `bed` is the lowest ground, and `top` is the lower end of the survey.
+pub data Extent { bed: Elevation, top: Elevation }
 
 // A section that's held open in C, with the slope and roughness that are being tried.
 pub foreign type Model

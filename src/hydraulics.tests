@@ -146,3 +146,7 @@ test "an answer that's negative, or has the wrong size, never reaches Stet code"
   Model.discharges.answer_next(answer)
   expect tasks.isolated(() => model.discharges([1.0])) fails tasks.StopReport { reason: :panic, .. }
 }
+
+test "a survey may reach the limits of elevation" {
+  expect open_survey("vast.csv").extent() == Extent { bed: -10_000.0, top: 10_000.0 }
+}

@@ -56,6 +56,24 @@ test "gaugings that can't be read are refused" with scenarios {
   })
 }
 
+test "gaugings that give no rating are refused" with scenarios {
+  with_tool(() => {
+    write_file("gaugings.csv", "stage,discharge\n")
+    expect run_command(inputs) == refusal("gaugings.csv: there are no gaugings")
+    write_file("gaugings.csv", "stage,discharge\n1,9\n2,5\n3,1\n")
+    expect run_command(inputs) == refusal("no rising power law fits these gaugings")
+  })
+}
+
+test "a table that's refused leaves the old one alone" with scenarios {
+  with_tool(() => {
+    write_file("table.csv", "an older table\n")
+    session = run_command("{inputs} --rating 10 0.5 100", input: "write")
+    expect session.exit_code == 1 and read_file("table.csv") == "an older table\n"
+    expect session.stderr == "extend-rating: line 1: a discharge is too large to write\n"
+  })
+}
+
 test "a survey that doesn't span the highest gauging is refused" with scenarios {
   with_tool(() => {
     write_file("gaugings.csv", "stage,discharge\n-2,1\n-1,4\n0,9\n")

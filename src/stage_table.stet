@@ -26,6 +26,7 @@ pub spec fn has_stage(rows: [Row], stage: Stage) -> Bool {
 
 pub fn StageTable.new(curve: Curve, flood: Stage, step: Step) -> StageTable {
   require curve.covers(flood)
+  proved require curve.covers(flood)
   claim never panics
 
   // It has every row that's due, and no other.

@@ -1,5 +1,5 @@
 // A station's gaugings and rating, with the open model that's being matched to them.
-import ./curve { Curve }
+import ./curve { Curve, is_in_range, is_sound }
 import ./departures { Departure, listing }
 import ./gaugings { Gaugings }
 import ./hydraulics { Model }
@@ -40,6 +40,21 @@ pub fn Trial.new(
   rating: Rating,
   flood: Stage,
 ) -> Trial {
+  claim if succeeds {
+    identical(result.gaugings, gaugings)
+      and identical(result.rating, rating)
+      and result.flood == flood
+  }
+
+  // It's accepted just if the survey spans the highest gauging and the flood, and the flood isn't
+  // below every gauging.
+  claim any Model.extent(_) returned extent {
+    succeeds
+      == (extent.bed < F64(gaugings.highest()) <= extent.top
+        and gaugings.lowest() <= flood
+        and F64(flood) <= extent.top)
+  }
+
   extent = model.extent()
   join = gaugings.highest()
   if F64(join) <= extent.bed { fail Mismatch.dry_at_join(join, extent.bed) }
@@ -63,7 +78,18 @@ spec fn model_gave(stage: Meters, discharge: Discharge) -> Bool {
   }
 }
 
+// No answer from the C model was too large to write.
+spec fn answers_are_in_range() -> Bool {
+  every Model.discharges(_, _) returned answers {
+    every answer in answers { is_in_range(rounded_discharge(answer)) }
+  }
+}
+
 fn Trial.modeled(self, stages: [Stage]) -> List<Discharge> {
+  claim if answers_are_in_range() {
+    succeeds and every discharge in result { is_in_range(discharge) }
+  }
+
   claim if succeeds { result.size == stages.size }
   claim if succeeds {
     every i, stage in stages { model_gave(stage, result[i]) }
@@ -101,6 +127,11 @@ pub data Extended { curve: Curve, stage_table: StageTable }
 
 // Extends the rating to the flood stage with the model as it stands.
 pub fn Trial.extend(self, step: Step) -> Extended {
+  // Valid inputs always give a table.
+  claim if is_sound(@rating, @gaugings.lowest(), @gaugings.highest()) and answers_are_in_range() {
+    succeeds
+  }
+
   claim if succeeds { result.stage_table.rows.last()?.stage == @flood }
 
   // The table has every row that's due, and no other.
@@ -148,11 +179,17 @@ pub fn Trial.extend(self, step: Step) -> Extended {
   }
 
   join = @gaugings.highest()
-  rise = max(@flood, join) - join
-  stages = List<Stage>.filled_by(rise.units + 1, i => join + Meters.units(i))
+  stages = each_millimeter(join, max(@flood, join))
   curve = Curve.new(@rating, @gaugings, @modeled(stages))
   stage_table = StageTable.new(curve, @flood, step)
   Extended { curve, stage_table }
+}
+
+fn each_millimeter(from: Stage, to: Stage) -> List<Stage> {
+  proved require from <= to
+  claim never panics
+
+  List<Stage>.filled_by((to - from).units + 1, i => from + Meters.units(i))
 }
 
 // Says how the model was joined on, and lists every gauging's departure from the final curve.

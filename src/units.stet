@@ -25,3 +25,11 @@ pub fn rounded_discharge(value: F64) -> Discharge? {
 
 expect rounded_discharge(1.23456) == 1.235
 expect rounded_discharge(each(-1.0, 1e16, F64.nan(), F64.infinity())) is none
+expect rounded_discharge(1e15) == 1_000_000_000_000_000
+
+// The proofs rely on this function as it stands, so this is what says that it's right.
+test "a discharge is rounded to the nearest liter per second" (liters: u32) {
+  off_by = each(0.0, 0.49, 0.51)
+  nearest = if off_by < 0.5 { Int(liters) } else { Int(liters) + 1 }
+  expect rounded_discharge((F64(liters) + off_by) / 1000.0)?.units == nearest
+}
