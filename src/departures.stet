@@ -23,6 +23,18 @@ fn signed(number: F64, places: Int) -> Text {
 
 // `curve_name` heads the column of the curve's discharges.
 pub fn listing(departures: [Departure], curve_name: Str) -> Text {
+  // Below the heading there's one row for each departure, with its stage and both its discharges.
+  claim any unicode.format_table(rows, _) returned text {
+    result.starts_with(text)
+      and rows.size == departures.size + 1
+      and every i, departure in departures {
+        rows[i + 1].size == 5
+          and rows[i + 1][0] == "{departure.gauging.stage}"
+          and rows[i + 1][1] == departure.gauging.discharge.to_fixed(3)
+          and rows[i + 1][2] == "{departure.expected}"
+      }
+  }
+
   var rows: List<List<Text>> = [["stage", "gauged", curve_name, "departure", "percent"]]
   for departure in departures {
     rows.push([

@@ -31,6 +31,12 @@ pub fn Gaugings.of(gaugings: [Gauging]) -> Gaugings {
 
 // Reads CSV that has the columns `stage` and `discharge`, and ignores any others.
 pub fn Gaugings.parse(text: Str) -> Gaugings {
+  claim if succeeds {
+    any csv.decode<Gauging>(from) returned rows {
+      from == text and is_permutation(result.by_stage, rows)
+    }
+  }
+
   Gaugings.of(csv.decode<Gauging>(text, ',', csv.RecordOptions { trim_cells: true }))
 }
 

@@ -206,3 +206,21 @@ test "a survey that can't be read is named with its folder" with scenarios {
       == refusal("testdata/surveys/lost.csv: No such file or directory")
   })
 }
+
+test "every gauging is listed, even one that's repeated, dry or above the flood" with scenarios {
+  with_tool(() => {
+    write_file("gaugings.csv", "stage,discharge\n2.5,42\n1,2.25\n0.4,0\n1.234,5\n2.5,38\n1,2.25\n")
+    arguments = "{station} --rating 10 0.5 2 --step 1000 --flood 2 --upper 1 --out table.csv"
+    expect run_command(arguments, input: "write").stdout.ends_with("""
+      stage  gauged   curve  departure  percent
+      0.400   0.000   0.000      0.000      n/a
+      1.000   2.250   2.500     -0.250    -10.0
+      1.000   2.250   2.500     -0.250    -10.0
+      1.234   5.000   5.388     -0.388     -7.2
+      2.500  42.000  40.000     +2.000     +5.0
+      2.500  38.000  40.000     -2.000     -5.0
+      mean -5.4%, root mean square 7.8%
+
+      """)
+  })
+}

@@ -88,7 +88,7 @@ fn Session.write(edit self) -> Text {
   }
 
   rows = extended.stage_table.rows.size.with_noun("row", "rows")
-  "wrote {rows} to {@out}\n{@trial.report(extended.curve)}"
+  "wrote {rows} to {@out}\n{@trial.report(extended)}"
 }
 
 fn warn(message: Str) { io.print_error("warning: {message}") }

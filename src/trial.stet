@@ -123,7 +123,27 @@ pub fn Trial.comparison(self, count: UpperCount) -> Text {
   @settings() + listing(departures, "modeled")
 }
 
-pub data Extended { curve: Curve, stage_table: StageTable }
+// A table and the gaugings' departures, which both come from the one curve.
+pub type Extended {
+  pub readonly curve: Curve,
+  pub readonly stage_table: StageTable,
+  pub readonly departures: List<Departure>,
+}
+  claim every row in @stage_table.rows { is_on(@curve, row.stage, row.discharge) }
+  claim every departure in @departures {
+    is_on(@curve, departure.gauging.stage, departure.expected)
+  }
+
+  // The report never contradicts the table.
+  claim every departure in @departures {
+    every row in @stage_table.rows {
+      if row.stage == departure.gauging.stage { row.discharge == departure.expected }
+    }
+  }
+
+spec fn is_on(curve: Curve, stage: Stage, discharge: Discharge) -> Bool {
+  curve.covers(stage) and curve.at(stage) == discharge
+}
 
 // Extends the rating to the flood stage with the model as it stands.
 pub fn Trial.extend(self, step: Step) -> Extended {
@@ -178,11 +198,21 @@ pub fn Trial.extend(self, step: Step) -> Extended {
     @rating.discharge(@gaugings.highest()) == result.curve.extension[0]
   }
 
+  // Each gauging has one departure, in order of stage, and it's from the rating's own discharge.
+  claim if succeeds {
+    identical(result.departures.map(departure => departure.gauging), @gaugings.by_stage)
+      and every departure in result.departures {
+        @rating.discharge(departure.gauging.stage) == departure.expected
+      }
+  }
+
   join = @gaugings.highest()
   stages = each_millimeter(join, max(@flood, join))
   curve = Curve.new(@rating, @gaugings, @modeled(stages))
   stage_table = StageTable.new(curve, @flood, step)
-  Extended { curve, stage_table }
+  departures =
+    @gaugings.by_stage.map(gauging => Departure { gauging, expected: curve.at(gauging.stage) })
+  Extended { curve, stage_table, departures }
 }
 
 fn each_millimeter(from: Stage, to: Stage) -> List<Stage> {
@@ -193,9 +223,13 @@ fn each_millimeter(from: Stage, to: Stage) -> List<Stage> {
 }
 
 // Says how the model was joined on, and lists every gauging's departure from the final curve.
-pub fn Trial.report(self, curve: Curve) -> Text {
-  departures =
-    @gaugings.by_stage.map(gauging => Departure { gauging, expected: curve.at(gauging.stage) })
+pub fn Trial.report(self, extended: Extended) -> Text {
+  claim listing.calls.size == 1
+  claim any listing(listed, _) returned text {
+    identical(listed, extended.departures) and result.ends_with(text)
+  }
+
+  curve = extended.curve
   joining = "join: at {curve.join} m the model's {curve.modeled[0]} is shifted to the rating's {curve.extension[0]}\n"
-  @settings() + joining + listing(departures, "curve")
+  @settings() + joining + listing(extended.departures, "curve")
 }
