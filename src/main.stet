@@ -5,11 +5,15 @@ import io
 import system
 import ./gaugings { Gaugings }
 import ./hydraulics { Model, Slope }
+import ./output { Output }
 import ./rating { Finite, Positive, Rating }
 import ./session { Session }
 import ./stage_table { Step }
 import ./trial { Trial, UpperCount }
 import ./units { Stage }
+
+// Saving the table is the only way in which a file is changed.
+claim never uses files except [files.read, Output.save]
 
 // Extends a rating above its highest gauging.
 data Options {
@@ -58,20 +62,17 @@ fn open_model(options: Options) -> Model {
   }
 }
 
-fn check_output(options: Options) {
-  out = options.out.path()
+fn choose_output(options: Options) -> Output {
   survey: Path = "{options.surveys.path()}/{options.section}"
-  if io.is_same_file(out, options.gaugings.path()) or io.is_same_file(out, survey) {
-    fail Failure { message: "the table would overwrite an input" }
-  }
+  Output.new(options.out.path(), options.gaugings.path(), survey)
 }
 
 fn run(options: Options) {
   gaugings = read_gaugings(options.gaugings.path())
   rating = choose_rating(options, gaugings)
   trial = Trial.new(open_model(options), gaugings, rating, options.flood)
-  check_output(options)
-  var session = Session { trial, upper: options.upper, step: options.step, out: options.out.path() }
+  out = choose_output(options)
+  var session = Session { trial, upper: options.upper, step: options.step, out }
   session.run()
 }
 

@@ -1,6 +1,7 @@
 // Carries out commands from standard input while the model stays open.
 import io
 import ./commands { Command, Mistake }
+import ./output { Output }
 import ./stage_table { Step }
 import ./trial { Trial, UpperCount }
 
@@ -15,7 +16,7 @@ pub data Session {
   trial: Trial,
   upper: UpperCount,
   step: Step,
-  out: Path,
+  out: Output,
   table_state: TableState = :unwritten,
 }
 
@@ -76,10 +77,10 @@ fn Session.note_change(edit self) {
   if @table_state is :current { @table_state = :outdated }
 }
 
-// Saves the table, whole or not at all, and returns the report on it.
+// Saves the table, and returns the report on it.
 fn Session.write(edit self) -> Text {
   extended = @trial.extend(@step)
-  io.save_or_print(@out, add => add(extended.stage_table.to_csv()))
+  @out.save(extended.stage_table.to_csv())
   @table_state = :current
   if extended.curve.held_range() is some((first, last)) {
     warn(
@@ -88,7 +89,7 @@ fn Session.write(edit self) -> Text {
   }
 
   rows = extended.stage_table.rows.size.with_noun("row", "rows")
-  "wrote {rows} to {@out}\n{@trial.report(extended)}"
+  "wrote {rows} to {@out.path}\n{@trial.report(extended)}"
 }
 
 fn warn(message: Str) { io.print_error("warning: {message}") }

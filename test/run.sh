@@ -35,3 +35,19 @@ expect_refusal 'would overwrite an input' flume.csv surveys/flume.csv
 # The C model can't follow a link out of its folder, even to a file that the command may read.
 ln -s ../gaugings.csv surveys/escape.csv
 expect_refusal 'escape.csv: Permission denied' escape.csv table.csv
+
+# A session can stay open for hours, and the table's name may come to lead to an input meanwhile.
+for input in gaugings.csv surveys/flume.csv; do
+  cp "$input" before
+  rm -f out late.csv
+  code=0
+  {
+    for _ in $(seq 600); do grep -qs '^mean' out && break; sleep 0.1; done
+    ln -s "$input" late.csv
+    echo write
+  } | "$PROGRAM" --gaugings gaugings.csv --surveys surveys --section flume.csv \
+    --slope 0.0009 --flood 3 --out late.csv > out 2> err || code=$?
+  cmp before "$input"
+  test "$code" = 1
+  echo 'extend-rating: line 1: the table would overwrite an input' | diff - err
+done
