@@ -29,6 +29,8 @@ BadLine is Shown {
 // At a terminal, a command that fails is reported and can be typed again. From a script it ends
 // the session, since the later commands would run with the wrong settings.
 pub fn Session.run(edit self) {
+  claim never uses Output.save except [Session.carry_out]
+
   is_interactive = Terminal.is_terminal(:input)
   io.write_stdout(@trial.summary() + @trial.comparison(@upper))
   if is_interactive { io.write_stdout("\n{commands.help}") }
@@ -55,6 +57,8 @@ pub fn Session.run(edit self) {
 
 // Returns the reply, or none if the session is over.
 fn Session.carry_out(edit self, command: Command) -> Text? {
+  claim if command is not :write { Output.save never called }
+
   match command {
     :slope(slope) => {
       @trial.model.set_slope(slope)
@@ -79,6 +83,23 @@ fn Session.note_change(edit self) {
 
 // Saves the table, and returns the report on it.
 fn Session.write(edit self) -> Text {
+  // What's saved and what's reported come from one extension, which is made now.
+  claim Trial.extend.calls.size <= 1
+  claim before Output.save(_, text) {
+    any Trial.extend(_, step) returned extended {
+      step == old @step and text == extended.stage_table.to_csv()
+    }
+  }
+
+  claim before Trial.report(_, reported) {
+    any Trial.extend(_, _) returned extended { identical(reported, extended) }
+  }
+
+  // It only reports a table that has been saved.
+  claim if succeeds {
+    Output.save returned _ and any Trial.report(_, _) returned report { result.ends_with(report) }
+  }
+
   extended = @trial.extend(@step)
   @out.save(extended.stage_table.to_csv())
   @table_state = :current

@@ -81,7 +81,17 @@ pub fn StageTable.new(curve: Curve, flood: Stage, step: Step) -> StageTable {
   StageTable { rows }
 }
 
+spec fn csv_line(cells: [Text]) -> [u8] { csv.format_row(cells, cells.size, ',') + "\n".bytes }
+
+// The header, and then a line for each row.
+spec fn csv_text(rows: [Row]) -> [u8] {
+  csv_line(["stage", "discharge", "source"])
+    + rows.flat_map(row => csv_line(["{row.stage}", "{row.discharge}", row.source.name]))
+}
+
 pub fn StageTable.to_csv(self) -> Text {
+  claim result.bytes == csv_text(@rows)
+
   var writer = csv.Writer.for_programs(',', line_ending: :lf)
   writer.write_row(["stage", "discharge", "source"])
   for row in @rows {
