@@ -224,3 +224,17 @@ test "every gauging is listed, even one that's repeated, dry or above the flood"
       """)
   })
 }
+
+test "passing the printed formula to --rating repeats the table" with scenarios {
+  with_tool(() => {
+    write_file("gaugings.csv", "stage,discharge\n0.52,1.71\n1.05,10.7\n1.86,37.2\n3.26,118\n")
+    fitted = run_command(inputs, input: "write")
+    first_table = read_file("table.csv") else panic("it was written")
+    numbers =
+      fitted.stdout.lines()[1].trim_prefix("rating: Q = ").replace("(h - ", "").replace(")^", " ")
+
+    write_file("table.csv", "")
+    expect run_command("{inputs} --rating {numbers}", input: "write") == fitted
+    expect read_file("table.csv") == first_table
+  })
+}

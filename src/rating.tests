@@ -12,6 +12,33 @@ expect square.formula() == "Q = 10 (h - 0.5)^2"
 expect Rating { ..square, zero_flow: -0.25 }.formula() == "Q = 10 (h + 0.25)^2"
 expect six_digits(0.00123456789) == 0.00123457
 
+type Coefficient = F64 where 1e-4 <= it <= 1e5
+type Exponent = F64 where 0.1 <= it <= 5.0
+type DepthMm = Int where 1 <= it <= 30_000
+
+// The claims about measured rows call Rating.discharge, so they'd share a mistake in it.
+test "the discharge is the power law's, from the first millimeter of depth" (
+  coefficient: Coefficient,
+  exponent: Exponent,
+  depth_mm: DepthMm,
+) {
+  zero_mm = each(-1250, 0, 312_407)
+  rating = Rating { coefficient, zero_flow: F64(zero_mm) / 1000.0, exponent }
+  expected = (coefficient.ln() + exponent * (F64(depth_mm) / 1000.0).ln()).exp()
+  expect rating.discharge(Meters.units(zero_mm + depth_mm)) is some(discharge)
+    and (F64(discharge) - expected).abs() <= 0.0005 + 1e-9 * expected
+}
+
+expect Rating { ..square, exponent: 1.0 }.discharge(0.501) == 0.01
+
+test "the formula has the rating's exact numbers" (rating: Rating) {
+  formula = rating.formula().replace("(", "").replace(")^", " ")
+  ["Q", "=", coefficient, "h", sign, offset, exponent] =
+    formula.words().list() else panic("the formula has another shape")
+  expect coefficient.to_float() == rating.coefficient and exponent.to_float() == rating.exponent
+  expect "{sign}{offset}".to_float() == -rating.zero_flow
+}
+
 test "gaugings that follow a power law give that law back" {
   coefficient = each(0.035, 12.5, 840.0)
   zero_flow = each(-1.25, 0.0, 312.407)
@@ -30,6 +57,13 @@ test "errors of the same ratio above and below the curve cancel out" {
 
 test "a gauging with no flow is left out of the fit" {
   expect fit_rows("0.3,0\n1,2.5\n1.5,10\n2.5,40\n") == square
+}
+
+test "the zero is from 1 mm to ten times the gauged range below the lowest flow" {
+  // Flow that doubles with each meter favors an ever deeper zero, and a sudden start a shallower
+  // one.
+  expect fit_rows("1,1\n2,2\n3,4\n").zero_flow == -19.0
+  expect fit_rows("1,0.001\n2,10\n3,10.1\n").zero_flow == 0.999
 }
 
 expect fit_rows(each("1,2\n", "1,2\n1,3\n2,9\n", "1,0\n2,3\n3,9\n")) fails FitError.too_few_stages
