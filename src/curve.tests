@@ -29,6 +29,7 @@ test "a discharge that's too large is refused" {
 
 test "a curve knows where it's held level" {
   expect Curve.new(square, two_gaugings(), [50, 50, 51]).held_range() is none
+  expect Curve.new(square, two_gaugings(), [50, 49.999, 50]).held_range() == (2.501, 2.501)
   expect Curve.new(square, two_gaugings(), [50, 52, 3, 53, 51, 53]).held_range() == (2.502, 2.504)
 }
 

@@ -14,6 +14,12 @@ test "a survey gives its zones and its extent" {
     == [Zone { name: "channel", roughness: 0.03 }, Zone { name: "plain", roughness: 0.06 }]
 }
 
+test "the top is the lower end, on whichever side, and the bed may be far above the datum" {
+  model = open_survey("upland.csv")
+  expect model.extent() == Extent { bed: 312.407, top: 314.007 }
+  expect model.zones() == [Zone { name: "all", roughness: 10.0 }]
+}
+
 test "a survey may have a byte-order mark, CR LF, spaces, and its zone on every row" {
   expect open_survey("spreadsheet.csv").zones() == [Zone { name: "main", roughness: 0.04 }]
 }
@@ -25,12 +31,20 @@ table Damage      | message: Str {
   bad_offset      | "an offset has to be a number within 10,000 km, on line 3"
   empty_zone      | "a zone can't start at the last point"
   extra_cell      | "there are more than four cells, on line 2"
+  far_left        | "an offset has to be a number within 10,000 km, on line 2"
+  far_right       | "an offset has to be a number within 10,000 km, on line 4"
   missing         | "No such file or directory"
   name_reused     | "an earlier zone has this name, on line 4"
+  no_elevation    | "an elevation has to be a number within 10,000 m of the datum, on line 3"
+  no_name         | "a zone needs a name of letters, digits, - and _, on line 3"
+  no_roughness    | "roughness has to be from 0.001 to 10, on line 3"
   no_zone         | "the first point needs a zone, on line 2"
+  rough           | "roughness has to be from 0.001 to 10, on line 2"
   short           | "a survey needs at least three points"
   smooth          | "roughness has to be from 0.001 to 10, on line 2"
   swapped         | "expected the header offset,elevation,zone,roughness, on line 1"
+  too_deep        | "an elevation has to be a number within 10,000 m of the datum, on line 3"
+  too_high        | "an elevation has to be a number within 10,000 m of the datum, on line 2"
   two_roughnesses | "this zone already has another roughness, on line 3"
   zero_byte       | "it isn't plain text"
 }

@@ -238,3 +238,104 @@ test "passing the printed formula to --rating repeats the table" with scenarios 
     expect read_file("table.csv") == first_table
   })
 }
+
+table Action     | line: Str {
+  steep          | "slope 0.0036"
+  gentle         | "slope 0.0004"
+  smooth_channel | "roughness channel 0.02"
+  rough_plain    | "roughness plain 0.1"
+  write          | "write"
+  compare        | "compare"
+  help           | "help"
+  comment        | "# write"
+  mistake        | "roughness bank 0.1"
+  quit           | "quit"
+}
+
+type Script = List<Action> where it.size <= 10
+type Settings { slope: F64 = 0.0009, channel: F64 = 0.03, plain: F64 = 0.06 }
+
+// The table's discharge at 4 m, from the areas and wetted perimeters of compound.csv by hand.
+fn Settings.flood_discharge(self) -> F64 {
+  at_join = 25.0 * F64.pow(25.0 / 15.0, 2.0 / 3.0) / @channel
+  at_flood = 40.0 * F64.pow(40.0 / 17.0, 2.0 / 3.0) / @channel
+    + 40.0 * F64.pow(40.0 / 41.0, 2.0 / 3.0) / @plain
+  40.0 + (at_flood - at_join) * @slope.sqrt()
+}
+
+// What a session should leave behind. `saved` has the settings at the last write.
+type Outcome { saved: Settings?, exit_code: Int, stderr: Text }
+
+fn expected_outcome(script: Script) -> Outcome {
+  var settings = Settings {}, saved: Settings? = none
+  var stderr = "warning: no table was written: the write command does that\n"
+  for i, action in script {
+    match action {
+      :steep => settings.slope = 0.0036
+      :gentle => settings.slope = 0.0004
+      :smooth_channel => settings.channel = 0.02
+      :rough_plain => settings.plain = 0.1
+      :write => {
+        saved = settings
+        stderr = ""
+        continue
+      }
+      :compare | :help | :comment => continue
+      :mistake => return Outcome {
+        saved,
+        exit_code: 1,
+        stderr: "extend-rating: line {i + 1}: the survey has no zone named bank\n",
+      }
+      :quit => break
+    }
+
+    if saved is not none {
+      stderr = "warning: the model has changed since the table was written\n"
+    }
+  }
+
+  Outcome { saved, exit_code: 0, stderr }
+}
+
+fn check_session(script: Script) {
+  session = run_command(inputs, input: script.map(action => "{action.line}\n").join(""))
+  expected = expected_outcome(script)
+  expect session.exit_code == expected.exit_code and session.stderr == expected.stderr
+
+  written = read_file("table.csv")
+  expect (written is none) == (expected.saved is none)
+  if written is some(text) and expected.saved is some(settings) {
+    // The model's two discharges are each rounded by up to half a liter.
+    expect text.lines().last()?.split(',').get(1)?.to_float() is some(discharge)
+      and (discharge - settings.flood_discharge()).abs() <= 0.001
+  }
+}
+
+test "any session leaves the table of its last write, and the right warning" (script: Script)
+    with scenarios {
+  with_tool(() => check_session(script))
+}
+
+test "a session goes on past help and comments, which count as lines" with scenarios {
+  script: Script =
+    each([:steep], [:help, :steep, :write], [:comment, :write, :gentle, :mistake, :write])
+  with_tool(() => check_session(script))
+}
+
+test "a write that fails at a terminal doesn't count as a table" with scenarios {
+  with_tool(() => {
+    session = start_command("{station} --flood 4 --out lost/table.csv", has_terminal: true)
+    session.type_text("write\nquit\n")
+    expect session.wait_for_exit(1m) == 0
+    expect session.terminal_output().contains("no such file or folder")
+    expect session.terminal_output().contains("warning: no table was written")
+  })
+}
+
+test "the five highest gaugings are compared, unless --upper says otherwise" with scenarios {
+  with_tool(() => {
+    write_file("gaugings.csv", "{gaugings_csv}0.9,1.6\n3,62.5\n")
+    stages = run_command(inputs).stdout.lines()[4..].map(line => "{line.cut(' ').0}")
+    expect stages == ["1.000", "1.500", "2.000", "2.500", "3.000", "mean"]
+  })
+}

@@ -82,3 +82,15 @@ test "the model's largest discharge is finite, and is refused as too large to wr
   gaugings = Gaugings.of([Gauging { stage: 10_000, discharge: 10.0 }])
   expect Trial.new(model, gaugings, square, 10_000).extend(10) fails TooLarge {}
 }
+
+test "the survey's bed and top are compared with stages to the millimeter" {
+  expect upland_trial(312.408, 314.007) succeeds
+  expect upland_trial(314.007, 314.007) succeeds
+  expect upland_trial(312.407, 314.007) fails Mismatch.dry_at_join(312.407, _)
+  expect upland_trial(312.408, 314.008) fails Mismatch.above_survey(314.008, _)
+}
+
+fn upland_trial(gauged: Stage, flood: Stage) -> Trial {
+  model = Model.open(grants.readable("testdata/surveys"), "upland.csv", 0.001)
+  Trial.new(model, Gaugings.of([Gauging { stage: gauged, discharge: 1.0 }]), square, flood)
+}
