@@ -12,8 +12,9 @@ import ./stage_table { Step }
 import ./trial { Trial, UpperCount }
 import ./units { Stage }
 
-// Saving the table is the only way in which a file is changed.
+// Saving the table is the only way in which a file is changed, and only a command does that.
 claim never uses files except [files.read, Output.save]
+claim never uses Output.save except [Session.carry_out]
 
 // Extends a rating above its highest gauging.
 data Options {

@@ -29,8 +29,6 @@ BadLine is Shown {
 // At a terminal, a command that fails is reported and can be typed again. From a script it ends
 // the session, since the later commands would run with the wrong settings.
 pub fn Session.run(edit self) {
-  claim never uses Output.save except [Session.carry_out]
-
   is_interactive = Terminal.is_terminal(:input)
   io.write_stdout(@trial.summary() + @trial.comparison(@upper))
   if is_interactive { io.write_stdout("\n{commands.help}") }
