@@ -35,6 +35,9 @@
   within 10,000 m of the datum, and offsets within 10,000 km. These keep the model's answers finite.
 - Only `write` saves anything, and it replaces the table. Changes of roughness aren't saved to the
   survey. A session that ends with no table, or an outdated one, gives a warning.
+- `--out` is refused if it leads to the gaugings or to the survey in use, at the start and again at
+  each `write`. Any other file is replaced, even another survey in the folder.
+- A discharge above about 9 × 10^15 m³/s is refused as too large to write.
 - A command that fails at a terminal can be typed again. From a pipe or a file, it ends the session.
 - In a command, `#` starts a comment.
 - The exit code is 2 for a wrong command line, and 1 for an input or a command that fails.

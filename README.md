@@ -41,18 +41,41 @@ Lengths are in meters, above the gauge's datum for stages and elevations. Discha
   of its own, as example/surveys/bridge.csv does.
 
 ## What's proved
-Whatever the gaugings, the rating and the C model's answers are, any table that's made has these properties:
+**The table,** whatever the gaugings, the rating and the C model's answers are:
+- It has a row at the lowest gauging, at the highest, at the flood stage and at each multiple of the
+  step between, but none above the flood stage and no others. Stage rises strictly, in whole millimeters.
 - At or below the highest gauging, each row has the rating's discharge and is marked as measured. All
   other rows are marked as extrapolated.
 - The extension starts from exactly the rating's discharge. It then gains what the model has gained,
   or stays level where that would lower it, and no millimeter adds more than it does in the model.
-- Stage rises strictly, in whole millimeters, from the lowest gauging to the flood stage.
+- The model's discharge that's used at a stage is what C answered for that stage, rounded, and that
+  answer was finite and not negative. The same goes for the comparison with the upper gaugings.
 - Discharge never falls. Above the highest gauging that holds by construction. Below it, the rating
   is checked at every millimeter on each `write`, and refused if it falls.
 
-**Checked at run time:** each discharge from C is finite and not negative, or the program stops. The
-C model runs in a sandbox, where it can read only the survey folder and the system's own files.
+**Valid inputs give a table.** Once the inputs are read and there's a rating:
+- They're accepted just if the highest gauging is above the survey's bed, neither it nor the flood is
+  above the survey's top, and the flood isn't below the lowest gauging.
+- A table is then made, as long as C answers, the rating doesn't fall, and no discharge of the
+  rating's or the model's is above 10^15 m³/s. That a river's rating meets this is only tested.
 
-**Only tested:** the fit and the rating's formula, the C model and which stages it's asked for, that
-valid inputs give a table with a row for every step, the departures, the session, reading the inputs,
-writing the rows as CSV, and that the table never overwrites an input or is left half written.
+**The report** on `write` lists each gauging that was read once, in order of stage. It's set against
+the same curve that the saved table has, so where a row has a gauging's stage, the two agree.
+
+**Saving:**
+- No command but `write` changes a file. What it passes on to be saved is the CSV header and one line
+  for each row, with that row's stage, discharge and source.
+- No save starts until the output has been found not to be the gaugings' file or the survey's. That's
+  checked on every `write`. It can't stop a link that's made in the instant between check and save.
+
+**Checked at run time:** each discharge from C is finite and not negative, and the survey's bed and
+top are in range, or the program stops. The C model runs in a sandbox, where it can read only the
+survey folder and the system's own files.
+
+**Only tested:**
+- The fit, the rating's formula and the rounding of discharges. The proofs take these as they are.
+- The C model: reading a survey, its bed and top, its hydraulics, and that it answers stages in order.
+- Reading the options, the gaugings and the commands, and passing each on to where it's used.
+- The differences and percentages in the report, its layout, and the warnings.
+- That the text reaches the file, whole or not at all.
+- The example above, which test/readme.sh runs as it's written.
