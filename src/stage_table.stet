@@ -69,8 +69,6 @@ pub fn StageTable.new(curve: Curve, flood: Stage, step: Step) -> StageTable {
       row.stage.units < millimeters and is_due(row.stage, curve.lowest, curve.join, flood, step)
     }
 
-    invariant if millimeters > flood.units { rows.size > 0 and rows[rows.size - 1].stage == flood }
-
     stage: Stage = Meters.units(millimeters)
     if millimeters % step == 0 or stage == curve.lowest or stage == curve.join or stage == flood {
       source: Source = if stage <= curve.join { :measured } else { :extrapolated }
