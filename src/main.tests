@@ -174,6 +174,17 @@ test "the table can't replace the gaugings" with scenarios {
   })
 }
 
+const survey_csv = "offset,elevation,zone,roughness\n0,4,main,0.04\n4,0\n8,4\n"
+
+test "the table can't replace another survey in the folder" with scenarios {
+  with_tool(() => {
+    write_file("testdata/surveys/weir.csv", survey_csv)
+    session = run_command("{station} --flood 4 --out testdata/surveys/weir.csv", input: "write")
+    expect read_file("testdata/surveys/weir.csv") == survey_csv
+    expect session == refusal("the table would overwrite another file in the survey folder")
+  })
+}
+
 test "whatever fails, the table is the old one or the new one" with scenarios {
   with_tool(() => {
     write_file("table.csv", "an older table\n")
