@@ -1,6 +1,7 @@
 // These tests run the real main on a simulated machine.
+import file_details
 import server/scenarios {
-  CommandResult, check_all_or_nothing, read_file, run_command, start_command, write_file,
+  CommandResult, check_all_or_nothing, main_host, read_file, run_command, start_command, write_file,
 }
 
 // These follow Q = 10 (h - 0.5)^2 exactly.
@@ -182,6 +183,62 @@ test "the table can't replace another survey in the folder" with scenarios {
     session = run_command("{station} --flood 4 --out testdata/surveys/weir.csv", input: "write")
     expect read_file("testdata/surveys/weir.csv") == survey_csv
     expect session == refusal("the table would overwrite another file in the survey folder")
+  })
+}
+
+// Ways in which --out can lead to a file in the survey folder.
+table Route   | out: Str                               | file: Str {
+  in_use      | "testdata/surveys/compound.csv"        | "testdata/surveys/compound.csv"
+  beside      | "testdata/surveys/weir.csv"            | "testdata/surveys/weir.csv"
+  below       | "testdata/surveys/2019/weir.csv"       | "testdata/surveys/2019/weir.csv"
+  roundabout  | "./testdata/../testdata/surveys/notes" | "testdata/surveys/notes"
+  link        | "link.csv"                             | "testdata/surveys/weir.csv"
+  folder_link | "linked/weir.csv"                      | "testdata/surveys/weir.csv"
+}
+
+fn make_links() {
+  write_file("testdata/surveys/2019/notes", "resurveyed after the flood\n")
+  main_host().edit_disk(disk => {
+    with Fs, Disk, FileInfo, FileControl = edit disk {
+      file_details.make_symlink("testdata/surveys/weir.csv", "link.csv")
+      file_details.make_symlink("testdata/surveys", "linked")
+    }
+  })
+}
+
+test "no field data in the survey folder is lost, whenever it was put there" (
+  route: Route,
+  rest: Text,
+  is_late: Bool,
+) with scenarios {
+  // A survey may be damaged or have comments, and the folder may hold notes or gaugings too.
+  contents = each(survey_csv, "# stage,discharge,source\n", gaugings_csv, "x") + rest
+  with_tool(() => {
+    make_links()
+    if not is_late { write_file(route.file, contents) }
+    session = start_command("{station} --flood 4 --step 500 --out {route.out}")
+    if is_late {
+      expect session.wait_for_exit(1s) is none
+      write_file(route.file, contents)
+    }
+
+    session.type_text("write\nquit\n")
+    exit_code = session.wait_for_exit(1m)
+    expect read_file(route.file) == contents and exit_code == 1
+  })
+}
+
+test "a table can be kept in the survey folder, and written again" (route: Route) with scenarios {
+  if route is :in_use { return }
+  is_reserved = each(false, true)
+  with_tool(() => {
+    make_links()
+    if is_reserved { write_file(route.file, "") }
+    for flood in ["3.000", "4.000"] {
+      arguments = "{station} --flood {flood} --step 500 --out {route.out}"
+      expect run_command(arguments, input: "write\nwrite\n").exit_code == 0
+      expect read_file(route.file)?.lines().last()?.starts_with(flood) == true
+    }
   })
 }
 
