@@ -17,7 +17,7 @@
 4. Rows rise strictly, in whole millimeters, and end at the flood stage that I asked for.
 5. A row is marked as measured only if some gauging is at least as high, and otherwise as extrapolated.
 6. No discharge from the C model is used unless it's finite and not negative.
-7. My gaugings and survey are never overwritten, and the C model can read no data but the survey folder.
+7. My gaugings and surveys are never overwritten, and the C model can read no data but the survey folder.
 
 ## Other rules
 - The table starts at the lowest gauging. It has a row there, at the highest gauging, at the flood
@@ -35,8 +35,9 @@
   within 10,000 m of the datum, and offsets within 10,000 km. These keep the model's answers finite.
 - Only `write` saves anything, and it replaces the table. Changes of roughness aren't saved to the
   survey. A session that ends with no table, or an outdated one, gives a warning.
-- `--out` is refused if it leads to the gaugings or to the survey in use, at the start and again at
-  each `write`. Any other file is replaced, even another survey in the folder.
+- `--out` is refused if it leads to the gaugings, or to a file in or below the survey folder that
+  isn't empty or a stage table. A table is known by its header line. That's checked at the start and
+  again at each `write`. Any other file is replaced.
 - A discharge above about 9 × 10^15 m³/s is refused as too large to write.
 - A command that fails at a terminal can be typed again. From a pipe or a file, it ends the session.
 - In a command, `#` starts a comment.

@@ -65,8 +65,9 @@ the same curve that the saved table has, so where a row has a gauging's stage, t
 **Saving:**
 - No command but `write` changes a file. What it passes on to be saved is the CSV header and one line
   for each row, with that row's stage, discharge and source.
-- No save starts until the output has been found not to be the gaugings' file or the survey's. That's
-  checked on every `write`. It can't stop a link that's made in the instant between check and save.
+- No save starts until the output has been found not to be the gaugings' file, the survey's, or other
+  data in the survey folder. That's checked on every `write`. It can't stop a link that's made in the
+  instant between check and save.
 
 **Checked at run time:** each discharge from C is finite and not negative, and the survey's bed and
 top are in range, or the program stops. The C model runs in a sandbox, where it can read only the
@@ -77,5 +78,6 @@ survey folder and the system's own files.
 - The C model: reading a survey, its bed and top, its hydraulics, and that it answers stages in order.
 - Reading the options, the gaugings and the commands, and passing each on to where it's used.
 - The differences and percentages in the report, its layout, and the warnings.
+- Finding whether the output is in the survey folder, and telling an earlier table from other data there.
 - That the text reaches the file, whole or not at all.
 - The example above, which test/readme.sh runs as it's written.

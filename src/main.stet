@@ -63,16 +63,16 @@ fn open_model(options: Options) -> Model {
   }
 }
 
-fn choose_output(options: Options) -> Output {
-  survey: Path = "{options.surveys.path()}/{options.section}"
-  Output.new(options.out.path(), options.gaugings.path(), survey)
-}
-
 fn run(options: Options) {
   gaugings = read_gaugings(options.gaugings.path())
   rating = choose_rating(options, gaugings)
   trial = Trial.new(open_model(options), gaugings, rating, options.flood)
-  out = choose_output(options)
+  out = Output.new(
+    options.out.path(),
+    options.gaugings.path(),
+    options.surveys.path(),
+    options.section,
+  )
   var session = Session { trial, upper: options.upper, step: options.step, out }
   session.run()
 }

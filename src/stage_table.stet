@@ -79,6 +79,8 @@ pub fn StageTable.new(curve: Curve, flood: Stage, step: Step) -> StageTable {
   StageTable { rows }
 }
 
+pub const column_names: List<Text> = ["stage", "discharge", "source"]
+
 spec fn csv_line(cells: [Text]) -> [u8] { csv.format_row(cells, cells.size, ',') + "\n".bytes }
 
 // The header, and then a line for each row.
@@ -91,7 +93,7 @@ pub fn StageTable.to_csv(self) -> Text {
   claim result.bytes == csv_text(@rows)
 
   var writer = csv.Writer.for_programs(',', line_ending: :lf)
-  writer.write_row(["stage", "discharge", "source"])
+  writer.write_row(column_names)
   for row in @rows {
     writer.write_row(["{row.stage}", "{row.discharge}", row.source.name])
   }

@@ -32,6 +32,18 @@ ln -s gaugings.csv link.csv
 expect_refusal 'would overwrite an input' flume.csv link.csv
 expect_refusal 'would overwrite an input' flume.csv surveys/flume.csv
 
+# The other surveys are safe too, though a table may be kept among them.
+cp surveys/flume.csv surveys/weir.csv
+ln -s surveys/weir.csv weir.csv
+expect_refusal 'would overwrite another file in the survey folder' flume.csv weir.csv
+cmp surveys/flume.csv surveys/weir.csv
+write_table flume.csv surveys/table.csv
+write_table flume.csv surveys/table.csv
+cmp table.csv surveys/table.csv
+
+# The table can go to a pipe, as with a shell's >(command).
+write_table flume.csv /dev/fd/3 3>&1 | cmp table.csv -
+
 # The C model can't follow a link out of its folder, even to a file that the command may read.
 ln -s ../gaugings.csv surveys/escape.csv
 expect_refusal 'escape.csv: Permission denied' escape.csv table.csv
@@ -51,3 +63,13 @@ for input in gaugings.csv surveys/flume.csv; do
   test "$code" = 1
   echo 'extend-rating: line 1: the table would overwrite an input' | diff - err
 done
+
+# The model has its survey, so the folder may be moved away while the session is open.
+rm out
+{
+  for _ in $(seq 600); do grep -qs '^mean' out && break; sleep 0.1; done
+  mv surveys archive
+  echo write
+} | "$PROGRAM" --gaugings gaugings.csv --surveys surveys --section flume.csv \
+  --slope 0.0009 --flood 4 --out table.csv > out
+tail -n 1 table.csv | grep -q '^4.000,'
