@@ -15,3 +15,38 @@ test "columns that are ignored may share a name" {
   gaugings = Gaugings.parse("stage,quality,discharge,quality\n0.52,good,1.71,fair\n")
   expect gaugings.by_stage == [Gauging { stage: 0.52, discharge: 1.71 }]
 }
+
+table Heading | name: Str {
+  date        | "date"
+  quality     | "quality"
+  similar     | "stage_quality"
+  blank       | ""
+  space       | " "
+}
+
+// A column that's ignored, and the place that it's put at.
+type Other { heading: Heading, cell: Text, place: u8 }
+
+// Writes one gauging, with the other columns before, between or after its own.
+fn sheet(take columns: List<(Text, Text)>, others: [Other]) -> Text {
+  for other in others {
+    columns.insert(Int(other.place) % (columns.size + 1), (other.heading.name, other.cell))
+  }
+
+  var writer = csv.Writer.for_programs(',')
+  writer.write_row(columns.map(((name, _)) => name))
+  writer.write_row(columns.map(((_, cell)) => cell))
+  writer.take_text()
+}
+
+test "other columns make no difference, whatever they're called and hold" (others: List<Other>) {
+  text = sheet([("stage", "0.52"), ("discharge", "1.71")], others)
+  expect Gaugings.parse(each("", "\u{feff}") + text).by_stage
+    == [Gauging { stage: 0.52, discharge: 1.71 }]
+}
+
+test "a second stage or discharge is refused, since either might be meant" (others: List<Other>) {
+  again = each("stage", "discharge", " stage", "discharge\t")
+  text = sheet([("stage", "0.52"), ("discharge", "1.71"), (again, "2")], others)
+  expect Gaugings.parse(each("", "\u{feff}") + text) fails _
+}
