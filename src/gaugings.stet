@@ -32,12 +32,26 @@ pub fn Gaugings.of(gaugings: [Gauging]) -> Gaugings {
 // Reads CSV that has the columns `stage` and `discharge`, and ignores any others.
 pub fn Gaugings.parse(text: Str) -> Gaugings {
   claim if succeeds {
-    any csv.decode<Gauging>(from) returned rows {
+    any csv.decode_with<Gauging>(from) returned rows {
       from == text and is_permutation(result.by_stage, rows)
     }
   }
 
-  Gaugings.of(csv.decode<Gauging>(text, ',', csv.RecordOptions { trim_cells: true }))
+  refuse_repeated_column(text)
+  options = csv.Options { header_rules: csv.HeaderRules { duplicate_names: :first } }
+  records = csv.RecordOptions { trim_cells: true }
+  Gaugings.of(csv.decode_with<Gauging>(text, options, records: records))
+}
+
+// Only columns that are ignored may share a name.
+fn refuse_repeated_column(text: Str) {
+  var header = csv.reader(text, ',')
+  if not header.next() { return }
+  for name in csv.column_names<Gauging>() {
+    if header.row.count(heading => heading.trim() == name) > 1 {
+      fail csv.ParseError { line: header.line, kind: :duplicate_column }
+    }
+  }
 }
 
 pub fn Gaugings.lowest(self) -> Stage {

@@ -48,5 +48,8 @@ test "other columns make no difference, whatever they're called and hold" (other
 test "a second stage or discharge is refused, since either might be meant" (others: List<Other>) {
   again = each("stage", "discharge", " stage", "discharge\t")
   text = sheet([("stage", "0.52"), ("discharge", "1.71"), (again, "2")], others)
-  expect Gaugings.parse(each("", "\u{feff}") + text) fails _
+  expect Gaugings.parse(each("", "\u{feff}") + text) fails csv.ParseError {
+    line: 1,
+    kind: :duplicate_column,
+  }
 }
