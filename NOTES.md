@@ -9,6 +9,24 @@
   bench. The table holds the highest discharge so far until the model regains it, and says so.
 - **What if the flood is above the surveyed ground?** It's refused, since any discharge there would
   rest on banks that nobody measured.
+- **Should a gauging with no flow count as the highest?** It does, though it isn't fitted. Add a 0 at
+  5 m to the example, as for a peak that nobody gauged, and the power law runs on to 5 m as "measured".
+  At a slope of 0.0013 that gives 271 m³/s there in place of 334, and the only sign is a departure of
+  -100%. The alternative is to refuse a 0 that's above all the flow.
+- **Should a hollow behind a bank carry flow before the bank is topped?** It does, with no warning, and
+  the gaugings may be too low to show it. A 10 m channel with 100 m of low ground behind its levee gave
+  176 m³/s half a meter below the crest, where the channel alone gives 80. The alternative is to count
+  only water that's joined to the channel, which would lose a side channel that's fed from upstream.
+- **What if the highest gauging is where the model has fallen?** The shift starts from that low value,
+  so the whole extension is raised. With testdata/surveys/bench.csv, moving that gauging from 3.000 m
+  to 3.001 m takes the discharge at 4 m from 99 to 125 m³/s. The comparison shows the misfit, but
+  there's no warning. The alternative is to warn of a fall below the join too.
+- **Should a quoted cell in the gaugings span lines?** It may, as in any CSV. So two ditto marks (`"`)
+  that are typed in a column of notes hide the gaugings after the first, up to the second, and only
+  the count shows it. The alternative is to refuse notes of several lines.
+- **Should `--out` replace only stage tables?** Outside the survey folder it replaces any file but the
+  gaugings: another station's gaugings, the script of commands, or an input that's been moved there
+  during the session. The alternative is to refuse any file that isn't empty or a table.
 
 ## Rules that must always hold
 1. At or below the highest gauging, every discharge in the table is the fitted rating's.
@@ -33,8 +51,10 @@
 - All ground below the water level carries flow, even a hollow behind a bank.
 - A slope is above 0 and at most 1, and a roughness is from 0.001 to 10. Stages and elevations are
   within 10,000 m of the datum, and offsets within 10,000 km. These keep the model's answers finite.
+- The inputs are read once, at the start, so a later edit to one doesn't reach the table.
 - Only `write` saves anything, and it replaces the table. Changes of roughness aren't saved to the
-  survey. A session that ends with no table, or an outdated one, gives a warning.
+  survey. A session gives a warning if it ends with no table, or with a `slope` or `roughness` since
+  the last one. One that's ended by an error or a signal doesn't.
 - `--out` is refused if it leads to the gaugings, or to a file in or below the survey folder that
   isn't empty or a stage table. A table is known by its header line. That's checked at the start and
   again at each `write`. Any other file is replaced.

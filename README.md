@@ -34,7 +34,8 @@ Around the highest gauging, that table has these rows:
 
 ## Inputs
 Lengths are in meters, above the gauge's datum for stages and elevations. Discharges are in m³/s.
-- **Gaugings** are CSV with the columns `stage`, to the millimeter, and `discharge`. Others are ignored.
+- **Gaugings** are CSV in UTF-8, with the columns `stage`, to the millimeter, and `discharge`. Others
+  are ignored. There are no comments, so a row with a `#` before its date still counts.
 - **A survey** is CSV without quotes, with the header `offset,elevation,zone,roughness` and its points
   in order across the river. A point with a new zone name and a Manning's n starts that zone, which
   runs to the start of the next. A line that begins with `#` is a comment. Give each floodplain a zone
@@ -53,7 +54,7 @@ Lengths are in meters, above the gauge's datum for stages and elevations. Discha
 - Discharge never falls. Above the highest gauging that holds by construction. Below it, the rating
   is checked at every millimeter on each `write`, and refused if it falls.
 
-**Valid inputs give a table.** Once the inputs are read and there's a rating:
+**Valid inputs give a table,** though saving it can still fail. Once they're read and there's a rating:
 - They're accepted just if the highest gauging is above the survey's bed, neither it nor the flood is
   above the survey's top, and the flood isn't below the lowest gauging.
 - A table is then made, as long as C answers, the rating doesn't fall, and no discharge of the
@@ -66,8 +67,8 @@ the same curve that the saved table has, so where a row has a gauging's stage, t
 - No command but `write` changes a file. What it passes on to be saved is the CSV header and one line
   for each row, with that row's stage, discharge and source.
 - No save starts until the output has been found not to be the gaugings' file, the survey's, or other
-  data in the survey folder. That's checked on every `write`. It can't stop a link that's made in the
-  instant between check and save.
+  data in the survey folder. That's checked on every `write`, by where their names lead at that time.
+  So it misses an input that's been moved, or a link that's made in the instant between check and save.
 
 **Checked at run time:** each discharge from C is finite and not negative, and the survey's bed and
 top are in range, or the program stops. The C model runs in a sandbox, where it can read only the
@@ -77,7 +78,8 @@ survey folder and the system's own files.
 - The fit, the rating's formula and the rounding of discharges. The proofs take these as they are.
 - The C model: reading a survey, its bed and top, its hydraulics, and that it answers stages in order.
 - Reading the options, the gaugings and the commands, and passing each on to where it's used.
-- The differences and percentages in the report, its layout, and the warnings.
+- That the report and the comparison are printed, their differences, percentages and layout, and the
+  warnings.
 - Finding whether the output is in the survey folder, and telling an earlier table from other data there.
 - That the text reaches the file, whole or not at all.
 - The example above, which test/readme.sh runs as it's written.
