@@ -10,6 +10,8 @@ const gaugings_csv = "stage,discharge\n1,2.5\n2.5,40\n1.5,10\n2,22.5\n"
 const section = "--surveys testdata/surveys --section compound.csv --slope 0.0009"
 const station = "{section} --gaugings gaugings.csv"
 const inputs = "{station} --flood 4 --out table.csv"
+const flume = "--surveys testdata/surveys --section flume.csv --slope 0.001 --step 1000"
+const flume_rating = "--rating 9.5 0 1.5"
 
 fn with_tool(scene: fn()) {
   scenarios.run(main, autostart: false, files: [("gaugings.csv", gaugings_csv)], scene)
@@ -183,6 +185,19 @@ test "the table can't replace another survey in the folder" with scenarios {
     session = run_command("{station} --flood 4 --out testdata/surveys/weir.csv", input: "write")
     expect read_file("testdata/surveys/weir.csv") == survey_csv
     expect session == refusal("the table would overwrite another file in the survey folder")
+  })
+}
+
+const other_station_csv = "stage,discharge,source\n1.200,12.700,wading\n2.400,34.900,cableway\n"
+
+test "the table can't replace another station's gaugings" with scenarios {
+  with_tool(() => {
+    write_file("gaugings.csv", "stage,discharge\n1,9.3\n2,27.2\n3,48.6\n")
+    write_file("other.csv", other_station_csv)
+    arguments = "{flume} {flume_rating} --gaugings gaugings.csv --flood 5 --out other.csv"
+    session = run_command(arguments, input: "write\n")
+    expect read_file("other.csv") == other_station_csv
+    expect session == refusal("the table would overwrite a file that isn't an earlier table")
   })
 }
 
