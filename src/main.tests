@@ -201,7 +201,7 @@ test "the table can't replace another station's gaugings" with scenarios {
   })
 }
 
-// Ways in which --out can lead to a file in the survey folder.
+// Ways in which --out can lead to a file, in the survey folder or outside it.
 table Route   | out: Str                               | file: Str {
   in_use      | "testdata/surveys/compound.csv"        | "testdata/surveys/compound.csv"
   beside      | "testdata/surveys/weir.csv"            | "testdata/surveys/weir.csv"
@@ -209,6 +209,8 @@ table Route   | out: Str                               | file: Str {
   roundabout  | "./testdata/../testdata/surveys/notes" | "testdata/surveys/notes"
   link        | "link.csv"                             | "testdata/surveys/weir.csv"
   folder_link | "linked/weir.csv"                      | "testdata/surveys/weir.csv"
+  outside     | "other.csv"                            | "other.csv"
+  link_out    | "latest.csv"                           | "other.csv"
 }
 
 fn make_links() {
@@ -217,17 +219,19 @@ fn make_links() {
     with Fs, Disk, FileInfo, FileControl = edit disk {
       file_details.make_symlink("testdata/surveys/weir.csv", "link.csv")
       file_details.make_symlink("testdata/surveys", "linked")
+      file_details.make_symlink("other.csv", "latest.csv")
     }
   })
 }
 
-test "no field data in the survey folder is lost, whenever it was put there" (
+test "no field data is lost, wherever it is and whenever it was put there" (
   route: Route,
   rest: Text,
   is_late: Bool,
 ) with scenarios {
-  // A survey may be damaged or have comments, and the folder may hold notes or gaugings too.
-  contents = each(survey_csv, "# stage,discharge,source\n", gaugings_csv, "x") + rest
+  // A survey may be damaged or have comments, and a folder may hold notes or gaugings too.
+  contents =
+    each(survey_csv, "# stage,discharge,source\n", gaugings_csv, other_station_csv, "x") + rest
   with_tool(() => {
     make_links()
     if not is_late { write_file(route.file, contents) }
@@ -243,7 +247,7 @@ test "no field data in the survey folder is lost, whenever it was put there" (
   })
 }
 
-test "a table can be kept in the survey folder, and written again" (route: Route) with scenarios {
+test "a table can be kept anywhere, and written again" (route: Route) with scenarios {
   if route is :in_use { return }
   is_reserved = each(false, true)
   with_tool(() => {
@@ -254,6 +258,56 @@ test "a table can be kept in the survey folder, and written again" (route: Route
       expect run_command(arguments, input: "write\nwrite\n").exit_code == 0
       expect read_file(route.file)?.lines().last()?.starts_with(flood) == true
     }
+  })
+}
+
+// A table's own lines, and others that come close to them.
+table Line     | text: Str {
+  header       | "stage,discharge,source"
+  wider_header | "stage,discharge,source,date"
+  comment      | "# stage,discharge,source"
+  measured     | "1.000,9.000,measured"
+  extrapolated | "2.000,27.000,extrapolated"
+  unmeasured   | "1.000,9.000,unmeasured"
+  annotated    | "1.000,9.000,measured by boat"
+  blank        | ""
+}
+
+test "a file is replaced just if it's empty or an earlier table" with scenarios {
+  lines = [each(Line.all), each(Line.all), Line.measured]
+  kept = lines[..each(1..4)]
+  ending = each("\n", "\r\n")
+  contents = kept.map(line => line.text).join(ending) + each(ending, "")
+  with_tool(() => {
+    write_file("table.csv", contents)
+    session = run_command("{inputs} --step 500", input: "write")
+    if contents.is_empty() or kept is [:header, :measured, ..] {
+      expect session.exit_code == 0
+      expect read_file("table.csv")?.ends_with("\n4.000,95.293,extrapolated\n") == true
+    } else {
+      expect read_file("table.csv") == contents
+      expect session == refusal("the table would overwrite a file that isn't an earlier table")
+    }
+  })
+}
+
+const table_like_csv = "stage,discharge,source\n1,2.5,measured\n2,22.5,measured\n2.5,40,measured\n"
+
+test "the gaugings are safe whatever they hold, even once they're moved" (route: Route)
+    with scenarios {
+  contents = each(gaugings_csv, table_like_csv)
+  with_tool(() => {
+    make_links()
+    write_file("gaugings.csv", contents)
+    expect run_command("{station} --flood 4 --out gaugings.csv", input: "write")
+      == refusal("the table would overwrite an input")
+
+    session = start_command("{station} --flood 4 --step 500 --out {route.out}")
+    expect session.wait_for_exit(1s) is none
+    main_host().run_function(() => io.rename("gaugings.csv", system.any_path(route.file)))
+    session.type_text("write\nquit\n")
+    exit_code = session.wait_for_exit(1m)
+    expect read_file(route.file) == contents and exit_code == 1
   })
 }
 
