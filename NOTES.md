@@ -24,9 +24,6 @@
 - **Should a quoted cell in the gaugings span lines?** It may, as in any CSV. So two ditto marks (`"`)
   that are typed in a column of notes hide the gaugings after the first, up to the second, and only
   the count shows it. The alternative is to refuse notes of several lines.
-- **Should `--out` replace only stage tables?** Outside the survey folder it replaces any file but the
-  gaugings: another station's gaugings, the script of commands, or an input that's been moved there
-  during the session. The alternative is to refuse any file that isn't empty or a table.
 
 ## Rules that must always hold
 1. At or below the highest gauging, every discharge in the table is the fitted rating's.
@@ -36,6 +33,7 @@
 5. A row is marked as measured only if some gauging is at least as high, and otherwise as extrapolated.
 6. No discharge from the C model is used unless it's finite and not negative.
 7. My gaugings and surveys are never overwritten, and the C model can read no data but the survey folder.
+8. No file of mine is replaced unless it's empty or an earlier table.
 
 ## Other rules
 - The table starts at the lowest gauging. It has a row there, at the highest gauging, at the flood
@@ -55,9 +53,14 @@
 - Only `write` saves anything, and it replaces the table. Changes of roughness aren't saved to the
   survey. A session gives a warning if it ends with no table, or with a `slope` or `roughness` since
   the last one. One that's ended by an error or a signal doesn't.
-- `--out` is refused if it leads to the gaugings, or to a file in or below the survey folder that
-  isn't empty or a stage table. A table is known by its header line. That's checked at the start and
-  again at each `write`. Any other file is replaced.
+- An earlier table has the table's header as its first line, and a second line that ends in
+  `,measured`. A spreadsheet's byte-order mark and CR LF make no difference.
+- `--out` is refused if it leads to this run's gaugings or survey, whatever they hold, or to any other
+  ordinary file that isn't empty or an earlier table, or can't be read. That's checked at the start
+  and again at each `write`. The gaugings' file is known even after it's moved within its disk.
+- Pipes and devices take a table. So do `/dev/stdout` and `/dev/stderr`, also as 1 and 2 in `/dev/fd`
+  or `/proc/self/fd`, even when they're redirected to a file, since that only adds to it. Any other
+  link to such a file counts as the file.
 - A discharge above about 9 × 10^15 m³/s is refused as too large to write.
 - A command that fails at a terminal can be typed again. From a pipe or a file, it ends the session.
 - In a command, `#` starts a comment.

@@ -25,7 +25,9 @@ Leave out everything from `<<END` on to type the commands yourself. `--help` lis
 | `write` | saves the table, and prints each gauging's departure from the final curve |
 | `help`, `quit` | lists the commands, or ends the session, as the end of input does |
 
-Around the highest gauging, that table has these rows:
+`write` replaces a file only if it's empty or an earlier table, and never one of this run's inputs.
+
+Around the highest gauging, the example's table has these rows:
 
     stage,discharge,source
     3.000,99.668,measured
@@ -66,9 +68,9 @@ the same curve that the saved table has, so where a row has a gauging's stage, t
 **Saving:**
 - No command but `write` changes a file. What it passes on to be saved is the CSV header and one line
   for each row, with that row's stage, discharge and source.
-- No save starts until the output has been found not to be the gaugings' file, the survey's, or other
-  data in the survey folder. That's checked on every `write`, by where their names lead at that time.
-  So it misses an input that's been moved, or a link that's made in the instant between check and save.
+- No save starts until the output has been found not to be the gaugings' file or the survey's, and
+  either to have no data to lose or to be an earlier table. That's checked on every `write`, so it
+  misses only what's put there in the instant between check and save.
 
 **Checked at run time:** each discharge from C is finite and not negative, and the survey's bed and
 top are in range, or the program stops. The C model runs in a sandbox, where it can read only the
@@ -80,6 +82,6 @@ survey folder and the system's own files.
 - Reading the options, the gaugings and the commands, and passing each on to where it's used.
 - That the report and the comparison are printed, their differences, percentages and layout, and the
   warnings.
-- Finding whether the output is in the survey folder, and telling an earlier table from other data there.
+- Finding whether the output has data to lose, is an earlier table, or is the gaugings' file after a move.
 - That the text reaches the file, whole or not at all.
 - The example above, which test/readme.sh runs as it's written.

@@ -67,12 +67,8 @@ fn run(options: Options) {
   gaugings = read_gaugings(options.gaugings.path())
   rating = choose_rating(options, gaugings)
   trial = Trial.new(open_model(options), gaugings, rating, options.flood)
-  out = Output.new(
-    options.out.path(),
-    options.gaugings.path(),
-    options.surveys.path(),
-    options.section,
-  )
+  survey: Path = "{options.surveys.path()}/{options.section}"
+  out = Output.new(options.out.path(), options.gaugings.path(), survey)
   var session = Session { trial, upper: options.upper, step: options.step, out }
   session.run()
 }

@@ -6,6 +6,7 @@ import server/scenarios {
 
 // These follow Q = 10 (h - 0.5)^2 exactly.
 const gaugings_csv = "stage,discharge\n1,2.5\n2.5,40\n1.5,10\n2,22.5\n"
+const earlier_csv = "stage,discharge,source\n1.000,9.000,measured\n2.000,27.000,extrapolated\n"
 
 const section = "--surveys testdata/surveys --section compound.csv --slope 0.0009"
 const station = "{section} --gaugings gaugings.csv"
@@ -70,9 +71,9 @@ test "gaugings that give no rating are refused" with scenarios {
 
 test "a table that's refused leaves the old one alone" with scenarios {
   with_tool(() => {
-    write_file("table.csv", "an older table\n")
+    write_file("table.csv", earlier_csv)
     session = run_command("{inputs} --rating 10 0.5 100", input: "write")
-    expect session.exit_code == 1 and read_file("table.csv") == "an older table\n"
+    expect session.exit_code == 1 and read_file("table.csv") == earlier_csv
     expect session.stderr == "extend-rating: line 1: a discharge is too large to write\n"
   })
 }
@@ -184,7 +185,7 @@ test "the table can't replace another survey in the folder" with scenarios {
     write_file("testdata/surveys/weir.csv", survey_csv)
     session = run_command("{station} --flood 4 --out testdata/surveys/weir.csv", input: "write")
     expect read_file("testdata/surveys/weir.csv") == survey_csv
-    expect session == refusal("the table would overwrite another file in the survey folder")
+    expect session == refusal("the table would overwrite a file that isn't an earlier table")
   })
 }
 
@@ -198,6 +199,52 @@ test "the table can't replace another station's gaugings" with scenarios {
     session = run_command(arguments, input: "write\n")
     expect read_file("other.csv") == other_station_csv
     expect session == refusal("the table would overwrite a file that isn't an earlier table")
+  })
+}
+
+test "gaugings that have a table's header are read, and an earlier table is replaced"
+    with scenarios {
+  with_tool(() => {
+    write_file("other.csv", other_station_csv)
+    write_file("earlier.csv", earlier_csv)
+    arguments = "{flume} {flume_rating} --gaugings other.csv --flood 5 --out earlier.csv"
+    stdout = """
+      2 gaugings from 1.200 m to 2.400 m
+      rating: Q = 9.5 (h - 0)^1.5
+      model: slope 0.001, roughness channel 0.03
+      stage  gauged  modeled  departure  percent
+      1.200  12.700   12.376     +0.324     +2.6
+      2.400  34.900   34.919     -0.019     -0.1
+      mean +1.3%, root mean square 1.9%
+
+      wrote 6 rows to earlier.csv
+      model: slope 0.001, roughness channel 0.03
+      join: at 2.400 m the model's 34.919 is shifted to the rating's 35.322
+      stage  gauged   curve  departure  percent
+      1.200  12.700  12.488     +0.212     +1.7
+      2.400  34.900  35.322     -0.422     -1.2
+      mean +0.3%, root mean square 1.5%
+
+      """
+    expect run_command(arguments, input: "write\n") == CommandResult { stdout }
+    expect read_file("earlier.csv")?.lines().size == 7
+  })
+}
+
+test "a table that a spreadsheet has saved again is still a table" with scenarios {
+  with_tool(() => {
+    write_file("table.csv", "\u{feff}{earlier_csv.replace("\n", "\r\n")}")
+    expect run_command(inputs, input: "write").exit_code == 0
+  })
+}
+
+test "a file that can't be read isn't replaced" with scenarios {
+  with_tool(() => {
+    write_file("table.csv", other_station_csv)
+    main_host().run_function(() => file_details.chmod("table.csv", 0o200))
+    expect run_command(inputs, input: "write")
+      == refusal("the table would overwrite a file that can't be read")
+    expect read_file("table.csv") == other_station_csv
   })
 }
 
@@ -313,7 +360,7 @@ test "the gaugings are safe whatever they hold, even once they're moved" (route:
 
 test "whatever fails, the table is the old one or the new one" with scenarios {
   with_tool(() => {
-    write_file("table.csv", "an older table\n")
+    write_file("table.csv", earlier_csv)
     check_all_or_nothing("{inputs} --step 500", input: "write")
   })
 }

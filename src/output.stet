@@ -2,21 +2,28 @@
 import io
 import ./stage_table { column_names }
 
-pub type Output { pub readonly path: Path, gaugings: Path, surveys: Path, survey: Path }
+pub type Output {
+  pub readonly path: Path,
+  gaugings: Path,
+  survey: Path,
+  // Gaugings can look like a table, so their file is held open, to know it again if it's moved.
+  gaugings_file: io.File,
+}
 
 pub table WouldOverwrite | what: Str {
   input                  | "an input"
-  field_data             | "another file in the survey folder"
+  other_data             | "a file that isn't an earlier table"
+  unreadable             | "a file that can't be read"
 }
 
 WouldOverwrite is Shown {
   fn text(self) -> Text { "the table would overwrite {@what}" }
 }
 
-// Refuses an input straight away, before the hydrographer has spent any time on the model.
-pub fn Output.new(path: Path, gaugings: Path, surveys: Path, section: Str) -> Output {
-  output = Output { path, gaugings, surveys, survey: "{surveys}/{section}" }
-  output.refuse_input()
+// Checks the path straight away, before the hydrographer has spent any time on the model.
+pub fn Output.new(path: Path, gaugings: Path, survey: Path) -> Output {
+  output = Output { path, gaugings, survey, gaugings_file: io.open(gaugings) }
+  output.refuse_overwrite()
   output
 }
 
@@ -28,30 +35,52 @@ pub fn Output.save(self, text: Str) {
       and path == @path
       and io.is_same_file(path, @gaugings) returned false
       and io.is_same_file(path, @survey) returned false
-      and (has_data_in(path, @surveys) returned false or is_stage_table(path) returned true)
+      and leads_to(path, _) returned false
+      and (has_data_to_lose(path) returned false or is_earlier_table(path) returned true)
   }
 
-  // A link or a file may have been made since the session began.
-  @refuse_input()
+  // A link or a file may have been made or moved since the session began.
+  @refuse_overwrite()
   io.save_or_print(@path, add => add(text))
 }
 
-fn Output.refuse_input(self) {
-  if io.is_same_file(@path, @gaugings) or io.is_same_file(@path, @survey) {
+fn Output.refuse_overwrite(self) {
+  if io.is_same_file(@path, @gaugings)
+      or io.is_same_file(@path, @survey)
+      or leads_to(@path, @gaugings_file) {
     fail WouldOverwrite.input
   }
 
-  if has_data_in(@path, @surveys) and not is_stage_table(@path) { fail WouldOverwrite.field_data }
+  if has_data_to_lose(@path) and not is_earlier_table(@path) { fail WouldOverwrite.other_data }
 }
 
-// Returns true if the path leads to a file that isn't empty, in the folder or below it.
-fn has_data_in(path: Path, folder: Path) -> Bool {
-  // `is_within` is denied for a pipe, or if the folder has been moved since the survey was read.
-  stat = io.stat(path) else return false
-  stat.kind is :file and stat.size > 0 and io.exists(folder) and io.is_within(path, folder)
+fn leads_to(path: Path, file: io.File) -> Bool {
+  io.stat(path) is some(stat) and stat.is_same_file(file.stat())
 }
 
-fn is_stage_table(path: Path) -> Bool {
-  header = "{column_names.join(",")}\n"
-  io.open(path).read_exact(0, header.size) is some(start) and start == header.bytes
+// A table is added to these streams, so it replaces nothing even if they're redirected to a file.
+const stream_names: List<Text> = [
+  "/dev/stdout", "/dev/stderr", "/dev/fd/1", "/dev/fd/2", "/proc/self/fd/1", "/proc/self/fd/2",
+]
+
+// Returns true if saving to the path would replace an ordinary file that isn't empty.
+fn has_data_to_lose(path: Path) -> Bool {
+  if stream_names.has(path.display()) { return false }
+  io.stat(path) is some(stat) and stat.kind is :file and stat.size > 0
+}
+
+// The header isn't enough, since gaugings can have the same one. A table's first row is at the
+// lowest gauging, so it's always measured.
+fn is_earlier_table(path: Path) -> Bool {
+  header = column_names.join(",")
+  var lines = io.reader(path) catch io.Error { reason: :denied, .. } {
+    fail WouldOverwrite.unreadable
+  }
+
+  // Any file may be there, so don't read all of one that has no line breaks.
+  first = lines.read_line("\u{feff}{header}\r\n".size) catch io.Error { reason: :too_large, .. } {
+    return false
+  }
+
+  first == header.bytes and lines.read_line()?.ends_with(",measured") == true
 }

@@ -32,10 +32,12 @@ ln -s gaugings.csv link.csv
 expect_refusal 'would overwrite an input' flume.csv link.csv
 expect_refusal 'would overwrite an input' flume.csv surveys/flume.csv
 
-# The other surveys are safe too, though a table may be kept among them.
+# Other files are safe too, and a table may be kept among the surveys.
+head -c 100000 /dev/zero > zeros
+expect_refusal "would overwrite a file that isn't an earlier table" flume.csv zeros
 cp surveys/flume.csv surveys/weir.csv
 ln -s surveys/weir.csv weir.csv
-expect_refusal 'would overwrite another file in the survey folder' flume.csv weir.csv
+expect_refusal "would overwrite a file that isn't an earlier table" flume.csv weir.csv
 cmp surveys/flume.csv surveys/weir.csv
 write_table flume.csv surveys/table.csv
 write_table flume.csv surveys/table.csv
@@ -43,6 +45,28 @@ cmp table.csv surveys/table.csv
 
 # The table can go to a pipe, as with a shell's >(command).
 write_table flume.csv /dev/fd/3 3>&1 | cmp table.csv -
+write_table flume.csv /dev/null
+
+# It can be added to a standard stream that goes to a file, but can't replace that file by its name.
+for stream in /dev/stdout /dev/fd/1 /proc/self/fd/1; do
+  write_table flume.csv "$stream"
+  grep -q '^4 gaugings' out
+  grep , out | grep -v ' ' | cmp table.csv -
+done
+for stream in /dev/stderr /dev/fd/2 /proc/self/fd/2; do
+  echo earlier > log
+  echo write | "$PROGRAM" --gaugings gaugings.csv --surveys surveys --section flume.csv \
+    --slope 0.0009 --flood 3 --step 1000 --out "$stream" > out 2>> log
+  { echo earlier; cat table.csv; } | cmp log -
+done
+expect_refusal "would overwrite a file that isn't an earlier table" flume.csv out
+
+# The gaugings can come from a pipe.
+cat gaugings.csv | {
+  echo write | "$PROGRAM" --gaugings /dev/fd/3 --surveys surveys --section flume.csv \
+    --slope 0.0009 --flood 3 --step 1000 --out piped.csv > out
+} 3<&0
+cmp table.csv piped.csv
 
 # The C model can't follow a link out of its folder, even to a file that the command may read.
 ln -s ../gaugings.csv surveys/escape.csv
@@ -63,6 +87,20 @@ for input in gaugings.csv surveys/flume.csv; do
   test "$code" = 1
   echo 'extend-rating: line 1: the table would overwrite an input' | diff - err
 done
+
+# Gaugings that are moved there are safe too, even if they look like a table.
+cp table.csv rows.csv
+rm out
+code=0
+{
+  for _ in $(seq 600); do grep -qs '^mean' out && break; sleep 0.1; done
+  mv rows.csv moved.csv
+  echo write
+} | "$PROGRAM" --gaugings rows.csv --surveys surveys --section flume.csv \
+  --slope 0.0009 --flood 4 --out moved.csv > out 2> err || code=$?
+cmp table.csv moved.csv
+test "$code" = 1
+echo 'extend-rating: line 1: the table would overwrite an input' | diff - err
 
 # The model has its survey, so the folder may be moved away while the session is open.
 rm out
