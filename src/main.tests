@@ -60,6 +60,17 @@ test "gaugings that can't be read are refused" with scenarios {
   })
 }
 
+test "ditto marks that would hide a gauging are refused" with scenarios {
+  with_tool(() => {
+    rows = "1,10,wading\n2,30,wading\n2.5,43,boat\n3,57,\"\n3.4,70,\"\n"
+    write_file("gaugings.csv", "stage,discharge,note\n{rows}")
+    expect run_command(
+      "{flume} --gaugings gaugings.csv --flood 5 --out table.csv",
+      input: "write\n",
+    ) == refusal("gaugings.csv: a quoted cell isn't closed before the end of line 5")
+  })
+}
+
 test "gaugings that give no rating are refused" with scenarios {
   with_tool(() => {
     write_file("gaugings.csv", "stage,discharge\n")
