@@ -53,3 +53,59 @@ test "a second stage or discharge is refused, since either might be meant" (othe
     kind: :duplicate_column,
   }
 }
+
+// Notes as they're typed, and whether each has a quote that's still open at a line break.
+table Note  | typed: Str          | runs_over: Bool {
+  plain     | "wading"            | false
+  blank     | ""                  | false
+  quoted    | `"wading, in weed"` | false
+  empty     | `""`                | false
+  inches    | `"6"" meter"`       | false
+  ditto     | `"`                 | true
+  unclosed  | `"6"" meter`        | true
+  two_lines | "\"in\nweed\""      | true
+  windows   | "\"in\r\nweed\""    | true
+  old_mac   | "\"in\rweed\""      | true
+}
+
+// A line of the sheet, which has a note at each end.
+type Noted { before: Note, after: Note, follows_blank_line: Bool }
+
+test "every row is counted, unless a cell runs over, and then its line is named" (
+  header: Noted,
+  first: Noted,
+  rest: List<Noted>,
+) {
+  var lines = List<Text>(), bad_line: Int? = none
+  for i, row in [header, first] + rest {
+    if row.follows_blank_line { lines.push("") }
+    cells = if i == 0 { "stage,discharge" } else { "{i},1" }
+    lines.push("{row.before.typed},{cells},{row.after.typed}")
+    if bad_line is none and (row.before.runs_over or row.after.runs_over) { bad_line = lines.size }
+  }
+
+  ending = each("\n", "\r\n")
+  text = each("", "\u{feff}") + lines.join(ending) + each(ending, "")
+  gaugings = Gaugings.parse(text) catch e {
+    expect bad_line is some(line) and "{e}".ends_with(" line {line}")
+    return
+  }
+
+  expect bad_line is none and gaugings.by_stage.size == rest.size + 1
+}
+
+table Keystroke | typed: Str {
+  quote         | `"`
+  comma         | ","
+  letter        | "x"
+  space         | " "
+}
+
+type Scribble = List<Keystroke> where it.size <= 3
+
+test "whatever is typed as notes, every row is counted or they're refused" (notes: [Scribble; 3]) {
+  rows = notes.map(note => "1,1,{note.map(key => key.typed).join("")}")
+  text = "stage,discharge,note\n{rows[0]}{each("\n", "\r\n", "\r")}{rows[1]}\n{rows[2]}\n"
+  gaugings = Gaugings.parse(text) catch _ { return }
+  expect gaugings.by_stage.size == 3
+}
