@@ -21,9 +21,6 @@
   so the whole extension is raised. With testdata/surveys/bench.csv, moving that gauging from 3.000 m
   to 3.001 m takes the discharge at 4 m from 99 to 125 m³/s. The comparison shows the misfit, but
   there's no warning. The alternative is to warn of a fall below the join too.
-- **Should a quoted cell in the gaugings span lines?** It may, as in any CSV. So two ditto marks (`"`)
-  that are typed in a column of notes hide the gaugings after the first, up to the second, and only
-  the count shows it. The alternative is to refuse notes of several lines.
 
 ## Rules that must always hold
 1. At or below the highest gauging, every discharge in the table is the fitted rating's.
@@ -34,12 +31,15 @@
 6. No discharge from the C model is used unless it's finite and not negative.
 7. My gaugings and surveys are never overwritten, and the C model can read no data but the survey folder.
 8. No file of mine is replaced unless it's empty or an earlier table.
+9. Every row of my gaugings is counted, or they're refused.
 
 ## Other rules
 - The table starts at the lowest gauging. It has a row there, at the highest gauging, at the flood
   stage and at each multiple of `--step`, but none above the flood stage.
 - The flood stage may be below the highest gauging, but not below the lowest.
 - Discharges are rounded to 0.001 m³/s. A stage that isn't a whole number of millimeters is refused.
+- Gaugings are refused if any quoted cell, even in the header or an ignored column, runs over a line
+  break, which may be a lone CR. The message names the line on which the first such cell begins.
 - The fit is by least squares on logarithms, and needs flow at three different stages. A gauging with
   no flow is listed, but isn't fitted.
 - The fitted stage of zero flow lies between 1 mm and ten times the gauged range below the lowest flow.

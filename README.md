@@ -37,7 +37,8 @@ Around the highest gauging, the example's table has these rows:
 ## Inputs
 Lengths are in meters, above the gauge's datum for stages and elevations. Discharges are in m³/s.
 - **Gaugings** are CSV in UTF-8, with the columns `stage`, to the millimeter, and `discharge`. Others
-  are ignored. There are no comments, so a row with a `#` before its date still counts.
+  are ignored. There are no comments, so a row with a `#` before its date still counts. A quoted cell
+  has to end on the line where it begins, so a ditto mark (`"`) is refused.
 - **A survey** is CSV without quotes, with the header `offset,elevation,zone,roughness` and its points
   in order across the river. A point with a new zone name and a Manning's n starts that zone, which
   runs to the start of the next. A line that begins with `#` is a comment. Give each floodplain a zone
@@ -79,7 +80,8 @@ survey folder and the system's own files.
 **Only tested:**
 - The fit, the rating's formula and the rounding of discharges. The proofs take these as they are.
 - The C model: reading a survey, its bed and top, its hydraulics, and that it answers stages in order.
-- Reading the options, the gaugings and the commands, and passing each on to where it's used.
+- Reading the options, the gaugings and the commands, and passing each on to where it's used. That
+  includes that every row of the gaugings is counted, or they're refused.
 - That the report and the comparison are printed, their differences, percentages and layout, and the
   warnings.
 - Finding whether the output has data to lose, is an earlier table, or is the gaugings' file after a move.

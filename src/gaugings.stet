@@ -37,10 +37,27 @@ pub fn Gaugings.parse(text: Str) -> Gaugings {
     }
   }
 
+  refuse_open_quote(text)
   refuse_repeated_column(text)
   options = csv.Options { header_rules: csv.HeaderRules { duplicate_names: :first } }
   records = csv.RecordOptions { trim_cells: true }
   Gaugings.of(csv.decode_with<Gauging>(text, options, records: records))
+}
+
+pub data OpenQuote { line: Int }
+
+OpenQuote is Shown {
+  fn text(self) -> Text { "a quoted cell isn't closed before the end of line {@line}" }
+}
+
+// CSV lets a quoted cell run over a line break, so ditto marks would hide the rows between them.
+// Each line is read by itself, since the whole text's first error can be far below such a cell.
+fn refuse_open_quote(text: Str) {
+  for i, line in text.replace("\r\n", "\n").replace("\r", "\n").lines() {
+    _ = csv.rows(line, ',') catch e {
+      if e.kind is :unclosed_quote { fail OpenQuote { line: i + 1 } }
+    }
+  }
 }
 
 // Only columns that are ignored may share a name.

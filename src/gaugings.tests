@@ -24,8 +24,10 @@ table Heading | name: Str {
   space       | " "
 }
 
+type OneLine = Text where not it.has('\n') and not it.has('\r')
+
 // A column that's ignored, and the place that it's put at.
-type Other { heading: Heading, cell: Text, place: u8 }
+type Other { heading: Heading, cell: OneLine, place: u8 }
 
 // Writes one gauging, with the other columns before, between or after its own.
 fn sheet(take columns: List<(Text, Text)>, others: [Other]) -> Text {
@@ -54,6 +56,19 @@ test "a second stage or discharge is refused, since either might be meant" (othe
   }
 }
 
+test "a cell that runs over is named, even below another mistake" {
+  mistake = each("1,-2,", "1,2", "1,2,6\" meter")
+  expect Gaugings.parse("stage,discharge,note\n{mistake}\n2,5,\"\n3,9,\"\n") fails OpenQuote {
+    line: 3,
+  }
+}
+
+// Two ditto marks on one line make one cell of the whole row.
+expect Gaugings.parse("a,stage,discharge,b\nx,1,2,x\n\",2,5,\"\n") fails csv.ParseError {
+  line: 3,
+  kind: :wrong_cell_count,
+}
+
 // Notes as they're typed, and whether each has a quote that's still open at a line break.
 table Note  | typed: Str          | runs_over: Bool {
   plain     | "wading"            | false
@@ -80,8 +95,11 @@ test "every row is counted, unless a cell runs over, and then its line is named"
   for i, row in [header, first] + rest {
     if row.follows_blank_line { lines.push("") }
     cells = if i == 0 { "stage,discharge" } else { "{i},1" }
-    lines.push("{row.before.typed},{cells},{row.after.typed}")
-    if bad_line is none and (row.before.runs_over or row.after.runs_over) { bad_line = lines.size }
+
+    // A second note's quote would close these on their own line, so they wouldn't run over.
+    after = if row.before is :ditto | :unclosed { Note.plain } else { row.after }
+    lines.push("{row.before.typed},{cells},{after.typed}")
+    if bad_line is none and (row.before.runs_over or after.runs_over) { bad_line = lines.size }
   }
 
   ending = each("\n", "\r\n")

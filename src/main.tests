@@ -71,6 +71,36 @@ test "ditto marks that would hide a gauging are refused" with scenarios {
   })
 }
 
+test "quoted cells within one line are read" with scenarios {
+  with_tool(() => {
+    rows = [`1,9.3,"wading, in weed"`, `2,27.2,""`, `3,48.6,"boat, 6"" meter"`]
+    write_file("gaugings.csv", "stage,discharge,note\r\n{rows.join("\r\n")}\r\n")
+    write_file("table.csv", "")
+    arguments = "{flume} {flume_rating} --gaugings gaugings.csv --flood 5 --out table.csv"
+    stdout = """
+      3 gaugings from 1.000 m to 3.000 m
+      rating: Q = 9.5 (h - 0)^1.5
+      model: slope 0.001, roughness channel 0.03
+      stage  gauged  modeled  departure  percent
+      1.000   9.300    9.335     -0.035     -0.4
+      2.000  27.200   26.741     +0.459     +1.7
+      3.000  48.600   48.084     +0.516     +1.1
+      mean +0.8%, root mean square 1.2%
+
+      wrote 5 rows to table.csv
+      model: slope 0.001, roughness channel 0.03
+      join: at 3.000 m the model's 48.084 is shifted to the rating's 49.363
+      stage  gauged   curve  departure  percent
+      1.000   9.300   9.500     -0.200     -2.1
+      2.000  27.200  26.870     +0.330     +1.2
+      3.000  48.600  49.363     -0.763     -1.5
+      mean -0.8%, root mean square 1.7%
+
+      """
+    expect run_command(arguments, input: "write\n") == CommandResult { stdout }
+  })
+}
+
 test "gaugings that give no rating are refused" with scenarios {
   with_tool(() => {
     write_file("gaugings.csv", "stage,discharge\n")
