@@ -101,6 +101,19 @@ test "quoted cells within one line are read" with scenarios {
   })
 }
 
+test "a zero can't pass for the highest gauging, even with a rating that's given" with scenarios {
+  with_tool(() => {
+    arguments = "{flume} --gaugings gaugings.csv --out table.csv"
+    write_file("gaugings.csv", "stage,discharge\n1,9.3\n5,0\n2,27.2\n3,48.6\n")
+    expect run_command("{arguments} --flood 6", input: "write\n")
+      == refusal("gaugings.csv: the highest gauging, at 5.000 m, has no flow")
+
+    write_file("gaugings.csv", "stage,discharge\n1,9.3\n2.75,0\n")
+    expect run_command("{arguments} --flood 5 {flume_rating}", input: "write\n")
+      == refusal("gaugings.csv: the highest gauging, at 2.750 m, has no flow")
+  })
+}
+
 test "gaugings that give no rating are refused" with scenarios {
   with_tool(() => {
     write_file("gaugings.csv", "stage,discharge\n")
