@@ -174,6 +174,15 @@ pub fn Trial.extend(self, step: Step) -> Extended {
     }
   }
 
+  // A row is marked as measured only if flow was gauged at least as high.
+  claim if succeeds {
+    every row in result.stage_table.rows {
+      if row.source == :measured {
+        any gauging in @gaugings.by_stage { gauging.discharge > 0.0 and row.stage <= gauging.stage }
+      }
+    }
+  }
+
   // The extension is built from the model's discharge at each millimeter's own stage.
   claim if succeeds {
     every i, discharge in result.curve.modeled {
