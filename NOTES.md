@@ -9,10 +9,6 @@
   bench. The table holds the highest discharge so far until the model regains it, and says so.
 - **What if the flood is above the surveyed ground?** It's refused, since any discharge there would
   rest on banks that nobody measured.
-- **Should a gauging with no flow count as the highest?** It does, though it isn't fitted. Add a 0 at
-  5 m to the example, as for a peak that nobody gauged, and the power law runs on to 5 m as "measured".
-  At a slope of 0.0013 that gives 271 m³/s there in place of 334, and the only sign is a departure of
-  -100%. The alternative is to refuse a 0 that's above all the flow.
 - **Should a hollow behind a bank carry flow before the bank is topped?** It does, with no warning, and
   the gaugings may be too low to show it. A 10 m channel with 100 m of low ground behind its levee gave
   176 m³/s half a meter below the crest, where the channel alone gives 80. The alternative is to count
@@ -27,7 +23,8 @@
 2. The extension starts from exactly the fitted discharge, so the curve has no step.
 3. Discharge never falls as stage rises, anywhere in the table.
 4. Rows rise strictly, in whole millimeters, and end at the flood stage that I asked for.
-5. A row is marked as measured only if some gauging is at least as high, and otherwise as extrapolated.
+5. A row is marked as measured only if some gauging with flow is at least as high, and otherwise as
+   extrapolated.
 6. No discharge from the C model is used unless it's finite and not negative.
 7. My gaugings and surveys are never overwritten, and the C model can read no data but the survey folder.
 8. No file of mine is replaced unless it's empty or an earlier table.
@@ -40,6 +37,7 @@
 - Discharges are rounded to 0.001 m³/s. A stage that isn't a whole number of millimeters is refused.
 - Gaugings are refused if any quoted cell, even in the header or an ignored column, runs over a line
   break, which may be a lone CR. The message names the line on which the first such cell begins.
+- Gaugings are refused if their highest stage has no gauging with flow, even under `--rating`.
 - The fit is by least squares on logarithms, and needs flow at three different stages. A gauging with
   no flow is listed, but isn't fitted.
 - The fitted stage of zero flow lies between 1 mm and ten times the gauged range below the lowest flow.

@@ -38,7 +38,8 @@ Around the highest gauging, the example's table has these rows:
 Lengths are in meters, above the gauge's datum for stages and elevations. Discharges are in m³/s.
 - **Gaugings** are CSV in UTF-8, with the columns `stage`, to the millimeter, and `discharge`. Others
   are ignored. There are no comments, so a row with a `#` before its date still counts. A quoted cell
-  has to end on the line where it begins, so a ditto mark (`"`) is refused.
+  has to end on the line where it begins, so a ditto mark (`"`) is refused. The highest stage needs
+  a gauging with flow, so leave out a peak that nobody gauged.
 - **A survey** is CSV without quotes, with the header `offset,elevation,zone,roughness` and its points
   in order across the river. A point with a new zone name and a Manning's n starts that zone, which
   runs to the start of the next. A line that begins with `#` is a comment. Give each floodplain a zone
@@ -50,6 +51,8 @@ Lengths are in meters, above the gauge's datum for stages and elevations. Discha
   step between, but none above the flood stage and no others. Stage rises strictly, in whole millimeters.
 - At or below the highest gauging, each row has the rating's discharge and is marked as measured. All
   other rows are marked as extrapolated.
+- A row is marked as measured only if some gauging with flow is at least as high. Once their rows are
+  read, gaugings are accepted just if there's flow at their highest stage.
 - The extension starts from exactly the rating's discharge. It then gains what the model has gained,
   or stays level where that would lower it, and no millimeter adds more than it does in the model.
 - The model's discharge that's used at a stage is what C answered for that stage, rounded, and that

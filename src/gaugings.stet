@@ -15,18 +15,39 @@ pub type Gaugings { pub readonly by_stage: List<Gauging> }
     every j in i..@by_stage.size { @by_stage[i].stage <= @by_stage[j].stage }
   }
 
+  claim has_flow_at_top(@by_stage)
+
+// Some gauging with flow is at least as high as all the others.
+spec fn has_flow_at_top(gaugings: [Gauging]) -> Bool {
+  any top in gaugings {
+    top.discharge > 0.0 and every gauging in gaugings { gauging.stage <= top.stage }
+  }
+}
+
 pub data NoGaugings {}
 
 NoGaugings is Shown {
   fn text(self) -> LogLine { "there are no gaugings" }
 }
 
+pub data NoFlowAtTop { stage: Stage }
+
+NoFlowAtTop is Shown {
+  fn text(self) -> Text { "the highest gauging, at {@stage} m, has no flow" }
+}
+
 pub fn Gaugings.of(gaugings: [Gauging]) -> Gaugings {
-  claim fails == gaugings.is_empty()
+  claim succeeds == has_flow_at_top(gaugings)
   claim if succeeds { is_permutation(result.by_stage, gaugings) }
 
   if gaugings.is_empty() { fail NoGaugings {} }
-  Gaugings { by_stage: gaugings.sorted_by(gauging => gauging.stage) }
+  by_stage = gaugings.sorted_by(gauging => gauging.stage)
+  highest = by_stage[by_stage.size - 1].stage
+  if not by_stage.any(gauging => gauging.stage == highest and gauging.discharge > 0.0) {
+    fail NoFlowAtTop { stage: highest }
+  }
+
+  Gaugings { by_stage }
 }
 
 // Reads CSV that has the columns `stage` and `discharge`, and ignores any others.

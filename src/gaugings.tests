@@ -6,6 +6,13 @@ test "gaugings come in any order, with other columns beside them" {
 
 expect Gaugings.parse("stage,discharge\n") fails NoGaugings {}
 
+test "the highest stage needs a gauging with flow, in any order and however small" {
+  rows = each("3,0\n1,9", "3,0", "1,0\n3,0", "3,0\n3,-0\n2.999,9")
+  expect Gaugings.parse("stage,discharge\n{rows}\n") fails NoFlowAtTop { stage: 3 }
+  expect Gaugings.parse("stage,discharge\n3,0.0004\n{rows}\n").highest() == 3
+  expect Gaugings.parse("stage,discharge\n{rows}\n3,0.0004\n").highest() == 3
+}
+
 test "a gauging that can't be real is refused, with its line" {
   row = each("1.0005,2", "10000.001,2", "high,2", "1,-2", "1,nan", "1,inf", "1,")
   expect Gaugings.parse("stage,discharge\n1,1\n{row}\n") fails csv.RecordError { line: 3, .. }
