@@ -468,6 +468,42 @@ test "where the model's discharge falls, the table stays level and says so" with
   })
 }
 
+fn dip_warning(stage: Str) -> Text {
+  "warning: the model's discharge at the highest gauging is below that at {stage} m, so the extension may be too high\n"
+}
+
+const bench =
+  "--surveys testdata/surveys --section bench.csv --gaugings gaugings.csv --out table.csv"
+
+test "a join in a dip of the model is pointed out" with scenarios {
+  with_tool(() => {
+    write_file("gaugings.csv", "stage,discharge\n1,9\n2,27\n3.001,48\n")
+    stdout = """
+      3 gaugings from 1.000 m to 3.001 m
+      rating: Q = 9.5 (h - 0)^1.5
+      model: slope 0.001, roughness all 0.03
+      stage  gauged  modeled  departure  percent
+      1.000   9.000    9.335     -0.335     -3.6
+      2.000  27.000   26.741     +0.259     +1.0
+      3.001  48.000   20.916    +27.084   +129.5
+      mean +42.3%, root mean square 74.8%
+
+      wrote 5 rows to table.csv
+      model: slope 0.001, roughness all 0.03
+      join: at 3.001 m the model's 20.916 is shifted to the rating's 49.388
+      stage  gauged   curve  departure  percent
+      1.000   9.000   9.500     -0.500     -5.3
+      2.000  27.000  26.870     +0.130     +0.5
+      3.001  48.000  49.388     -1.388     -2.8
+      mean -2.5%, root mean square 3.5%
+
+      """
+    arguments = "{bench} {flume_rating} --slope 0.001 --flood 4 --step 1000"
+    expect run_command(arguments, input: "write\n")
+      == CommandResult { stdout, stderr: dip_warning("3.000") }
+  })
+}
+
 test "a survey that can't be read is named with its folder" with scenarios {
   with_tool(() => {
     expect run_command(inputs.replace("compound", "lost"))
