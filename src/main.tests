@@ -3,6 +3,7 @@ import file_details
 import server/scenarios {
   CommandResult, check_all_or_nothing, main_host, read_file, run_command, start_command, write_file,
 }
+import ./units { Meters }
 
 // These follow Q = 10 (h - 0.5)^2 exactly.
 const gaugings_csv = "stage,discharge\n1,2.5\n2.5,40\n1.5,10\n2,22.5\n"
@@ -501,6 +502,55 @@ test "a join in a dip of the model is pointed out" with scenarios {
     arguments = "{bench} {flume_rating} --slope 0.001 --flood 4 --step 1000"
     expect run_command(arguments, input: "write\n")
       == CommandResult { stdout, stderr: dip_warning("3.000") }
+  })
+}
+
+// A short way in stage, as from the edge of a bench. A dip in the model is narrower than this.
+type NearMm = Int where 0 <= it <= 700
+
+// Returns the warning that's due, from the model's discharge at every millimeter.
+fn expected_dip_warning(model: Model, lowest: Int, join: Int, flood: Int) -> Text {
+  liters = model.discharges(List.filled_by(join + 1, mm => F64(mm) / 1000.0))
+    .map(discharge => (discharge * 1000.0).round())
+  var warning = "", greatest = liters[join]
+  for mm in lowest..=join {
+    if flood > join and liters[mm] > greatest {
+      greatest = liters[mm]
+      warning = dip_warning("{Meters.units(mm)}")
+    }
+  }
+
+  warning
+}
+
+test "each write warns just if the model has been higher below the join, and says where" (
+  past_edge: NearMm,
+  below_join: NearMm,
+  above_join: NearMm,
+) with scenarios {
+  (survey, edge) = each(("bench.csv", 3000), ("terraces.csv", 2000), ("terraces.csv", 3500))
+  join = edge + past_edge
+  lowest = each(1, join - below_join)
+  flood = each(lowest, join + above_join)
+
+  // At the gentler slope, many stages round to the same discharge.
+  slopes: List<Slope> = [0.001, 1e-9]
+  expected = slopes.map(slope => {
+    model = Model.open(grants.readable("testdata/surveys"), survey, slope)
+    expected_dip_warning(model, lowest, join, flood)
+  })
+
+  with_tool(() => {
+    write_file(
+      "gaugings.csv",
+      "stage,discharge\n{Meters.units(lowest)},1\n{Meters.units(join)},2\n",
+    )
+    arguments = "{bench.replace("bench.csv", survey)} {flume_rating} --slope 0.001 --step 1000"
+    session =
+      run_command("{arguments} --flood {Meters.units(flood)}", input: "write\nslope 1e-9\nwrite\n")
+    warnings = session.stderr.lines().filter(line => not line.contains("held level"))
+    expect session.exit_code == 0
+    expect warnings.map(line => "{line}\n").join("") == expected.join("")
   })
 }
 
