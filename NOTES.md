@@ -13,10 +13,6 @@
   the gaugings may be too low to show it. A 10 m channel with 100 m of low ground behind its levee gave
   176 m³/s half a meter below the crest, where the channel alone gives 80. The alternative is to count
   only water that's joined to the channel, which would lose a side channel that's fed from upstream.
-- **What if the highest gauging is where the model has fallen?** The shift starts from that low value,
-  so the whole extension is raised. With testdata/surveys/bench.csv, moving that gauging from 3.000 m
-  to 3.001 m takes the discharge at 4 m from 99 to 125 m³/s. The comparison shows the misfit, but
-  there's no warning. The alternative is to warn of a fall below the join too.
 
 ## Rules that must always hold
 1. At or below the highest gauging, every discharge in the table is the fitted rating's.
@@ -44,6 +40,10 @@
 - The printed formula is exactly the one that's used, so passing it to `--rating` repeats a table.
 - A departure is the gauged discharge less the curve's, and its percentage is of the curve's.
 - The highest gauging has to be above the survey's bed, and no higher than either of its ends.
+- If the flood is above the highest gauging, each successful `write` warns when the model's rounded
+  discharge there is below that at any millimeter from the lowest gauging up. It names the lowest stage
+  with the greatest discharge, comes before any warning that the table is held level, and changes
+  nothing else.
 - All ground below the water level carries flow, even a hollow behind a bank.
 - A slope is above 0 and at most 1, and a roughness is from 0.001 to 10. Stages and elevations are
   within 10,000 m of the datum, and offsets within 10,000 km. These keep the model's answers finite.
@@ -59,7 +59,8 @@
 - Pipes and devices take a table. So do `/dev/stdout` and `/dev/stderr`, also as 1 and 2 in `/dev/fd`
   or `/proc/self/fd`, even when they're redirected to a file, since that only adds to it. Any other
   link to such a file counts as the file.
-- A discharge above about 9 × 10^15 m³/s is refused as too large to write.
+- A discharge above about 9 × 10^15 m³/s is refused as too large to write. That includes the model's
+  at the stages that are searched for a dip.
 - A command that fails at a terminal can be typed again. From a pipe or a file, it ends the session.
 - In a command, `#` starts a comment.
 - The exit code is 2 for a wrong command line, and 1 for an input or a command that fails.

@@ -26,6 +26,8 @@ Leave out everything from `<<END` on to type the commands yourself. `--help` lis
 | `help`, `quit` | lists the commands, or ends the session, as the end of input does |
 
 `write` replaces a file only if it's empty or an earlier table, and never one of this run's inputs.
+It warns if the highest gauging is in a dip of the model, as where water first spreads over a bench,
+since that raises the whole extension. Giving the bench a zone of its own usually removes the dip.
 
 Around the highest gauging, the example's table has these rows:
 
@@ -68,6 +70,10 @@ Lengths are in meters, above the gauge's datum for stages and elevations. Discha
 
 **The report** on `write` lists each gauging that was read once, in order of stage. It's set against
 the same curve that the saved table has, so where a row has a gauging's stage, the two agree.
+
+**A join in a dip** is found just if the flood is above the highest gauging, and the model's rounded
+discharge there is below that at some millimeter from the lowest gauging up. The stage that's found has
+the greatest discharge, and is the lowest of any that tie. Printing the warning is only tested.
 
 **Saving:**
 - No command but `write` changes a file. What it passes on to be saved is the CSV header and one line

@@ -505,6 +505,33 @@ test "a join in a dip of the model is pointed out" with scenarios {
   })
 }
 
+test "the warning of a dip at the join comes before that of a table held level" with scenarios {
+  with_tool(() => {
+    write_file("gaugings.csv", "stage,discharge\n1,5\n2.05,14\n")
+    terraces = bench.replace("bench.csv", "terraces.csv")
+    stderr = run_command("{terraces} {flume_rating} --slope 0.001 --flood 3", input: "write").stderr
+    expect stderr.starts_with(dip_warning("2.000"))
+    expect stderr.lines().size == 2 and stderr.ends_with("held level where it does\n")
+  })
+}
+
+test "there's no warning of a dip at its edge, without an extension, or without a table"
+    with scenarios {
+  with_tool(() => {
+    arguments = "{bench} {flume_rating} --slope 0.001"
+    write_file("gaugings.csv", "stage,discharge\n1,9\n3,48\n")
+    expect not run_command("{arguments} --flood 4", input: "write").stderr.contains("too high")
+
+    write_file("gaugings.csv", "stage,discharge\n1,9\n3.001,48\n")
+    expect run_command("{arguments} --flood 3.001", input: "write").stderr == ""
+    expect run_command("{arguments} --flood 3.002", input: "write").stderr == dip_warning("3.000")
+
+    unsaved = arguments.replace("table.csv", "lost/table.csv")
+    session = run_command("{unsaved} --flood 4", input: "write")
+    expect session.exit_code == 1 and not session.stderr.contains("warning")
+  })
+}
+
 // A short way in stage, as from the edge of a bench. A dip in the model is narrower than this.
 type NearMm = Int where 0 <= it <= 700
 

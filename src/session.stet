@@ -99,8 +99,15 @@ fn Session.write(edit self) -> Text {
   }
 
   extended = @trial.extend(@step)
+  peak = @trial.peak_below_join()
   @out.save(extended.stage_table.to_csv())
   @table_state = :current
+  if peak is some(stage) {
+    warn(
+      "the model's discharge at the highest gauging is below that at {stage} m, so the extension may be too high"
+    )
+  }
+
   if extended.curve.held_range() is some((first, last)) {
     warn(
       "the model's discharge falls between {first} m and {last} m, so the table is held level where it does"

@@ -224,6 +224,40 @@ pub fn Trial.extend(self, step: Step) -> Extended {
   Extended { curve, stage_table, departures }
 }
 
+// The extension is shifted from the model's discharge at the join, so it's all raised if that's in
+// a dip. Returns the stage of the peak before such a dip, or none if there's no dip or no
+// extension.
+pub fn Trial.peak_below_join(self) -> Stage? {
+  claim if answers_are_in_range() { succeeds }
+  claim if @flood <= @gaugings.highest() { succeeds and result is none }
+
+  // It looks at the model's discharge for each millimeter from the lowest gauging to the highest.
+  claim if succeeds and @flood > @gaugings.highest() {
+    any Trial.modeled(_, _) returned modeled {
+      modeled.size == (@gaugings.highest() - @gaugings.lowest()).units + 1
+        and every i, discharge in modeled {
+          model_gave(@gaugings.lowest() + Meters.units(i), discharge)
+        }
+        and (result is none) == modeled.all(discharge => discharge <= modeled[modeled.size - 1])
+        and if result is some(stage) {
+          is_first_greatest(modeled, (stage - @gaugings.lowest()).units)
+        }
+    }
+  }
+
+  if @flood <= @gaugings.highest() { return none }
+  stages = each_millimeter(@gaugings.lowest(), @gaugings.highest())
+  modeled = @modeled(stages)
+  peak = modeled.find_max_by(discharge => discharge) else panic("there's one for the join")
+  if modeled[peak] > modeled[modeled.size - 1] { stages[peak] } else { none }
+}
+
+spec fn is_first_greatest(discharges: [Discharge], at: Int) -> Bool {
+  0 <= at < discharges.size and every i, discharge in discharges {
+    if i < at { discharge < discharges[at] } else { discharge <= discharges[at] }
+  }
+}
+
 fn each_millimeter(from: Stage, to: Stage) -> List<Stage> {
   proved require from <= to
   claim never panics
