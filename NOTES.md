@@ -1,18 +1,7 @@
 # Notes
 
 ## Open questions about the spec
-- **Who fits the rating?** The spec doesn't say. The command fits one power law to the gaugings,
-  unless `--rating` gives one that's already fitted. Ratings with several segments aren't supported.
-- **How does the model continue the rating?** The modeled curve is shifted to meet the rating at the
-  highest gauging. It isn't scaled, since that would cancel the slope that the hydrographer chose.
-- **What if the model's discharge falls as stage rises?** It can, where water spreads over a flat
-  bench. The table holds the highest discharge so far until the model regains it, and says so.
-- **What if the flood is above the surveyed ground?** It's refused, since any discharge there would
-  rest on banks that nobody measured.
-- **Should a hollow behind a bank carry flow before the bank is topped?** It does, with no warning, and
-  the gaugings may be too low to show it. A 10 m channel with 100 m of low ground behind its levee gave
-  176 m³/s half a meter below the crest, where the channel alone gives 80. The alternative is to count
-  only water that's joined to the channel, which would lose a side channel that's fed from upstream.
+None.
 
 ## Rules that must always hold
 1. At or below the highest gauging, every discharge in the table is the fitted rating's.
@@ -27,6 +16,13 @@
 9. Every row of my gaugings is counted, or they're refused.
 
 ## Other rules
+- The command fits one power law to the gaugings, unless `--rating` gives one that's already fitted.
+  Ratings with several segments aren't supported.
+- The modeled curve is shifted to meet the rating at the highest gauging. It isn't scaled, since that
+  would cancel the slope that the hydrographer chose.
+- Where the model's discharge falls as stage rises, the table holds the highest discharge so far until
+  the model regains it, and a warning says so.
+- A flood above either end of the survey is refused, since it would rest on banks that nobody measured.
 - The table starts at the lowest gauging. It has a row there, at the highest gauging, at the flood
   stage and at each multiple of `--step`, but none above the flood stage.
 - The flood stage may be below the highest gauging, but not below the lowest.
@@ -44,7 +40,8 @@
   discharge there is below that at any millimeter from the lowest gauging up. It names the lowest stage
   with the greatest discharge, comes before any warning that the table is held level, and changes
   nothing else.
-- All ground below the water level carries flow, even a hollow behind a bank.
+- All ground below the water level carries flow, even a hollow behind a bank that isn't topped, and
+  there's no warning of that.
 - A slope is above 0 and at most 1, and a roughness is from 0.001 to 10. Stages and elevations are
   within 10,000 m of the datum, and offsets within 10,000 km. These keep the model's answers finite.
 - The inputs are read once, at the start, so a later edit to one doesn't reach the table.

@@ -47,6 +47,12 @@ Lengths are in meters, above the gauge's datum for stages and elevations. Discha
   runs to the start of the next. A line that begins with `#` is a comment. Give each floodplain a zone
   of its own, as example/surveys/bridge.csv does.
 
+**All surveyed ground below the water level carries flow,** even a hollow behind a bank or levee that
+hasn't been topped. That overstates the discharge, and there's no warning. To keep such ground out of
+the flow, raise its points in the survey to the elevation of the crest, and start a new zone at the
+crest. Only water above the crest then flows there. If your flood stays below the crest, you can just
+end the survey at it.
+
 ## What's proved
 **The table,** whatever the gaugings, the rating and the C model's answers are:
 - It has a row at the lowest gauging, at the highest, at the flood stage and at each multiple of the

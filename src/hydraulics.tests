@@ -74,6 +74,13 @@ fn Model.gives(self, stage: F64, expected: F64) -> Bool {
   (@discharges([stage])[0] - expected).abs() <= 1e-6 * expected
 }
 
+test "a hollow behind a bank carries flow, unless it's raised to the crest as README.md says" {
+  channel = manning(25.0, 15.0, 0.03)
+  expect open_survey("levee.csv").gives(2.5, channel + manning(60.0, 43.0, 0.06))
+  expect open_survey("compound.csv").gives(2.5, channel)
+  expect open_survey("compound.csv").gives(3.0, manning(30.0, 16.0, 0.03))
+}
+
 test "simple shapes match Manning's equation, worked by hand" {
   compound = open_survey("compound.csv")
   expect compound.discharges([-1.0, 0.0]) == [0.0, 0.0]
