@@ -85,8 +85,9 @@ the greatest discharge, and is the lowest of any that tie. Printing the warning 
 - No command but `write` changes a file. What it passes on to be saved is the CSV header and one line
   for each row, with that row's stage, discharge and source.
 - No save starts until the output has been found not to be the gaugings' file or the survey's, and
-  either to have no data to lose or to be an earlier table. That's checked on every `write`, so it
-  misses only what's put there in the instant between check and save.
+  either to have no data to lose or to be an earlier table. That's checked on every `write`. It
+  misses a file that's put there in the instant between check and save. Gaugings that look just like a
+  table pass for one if they're copied there, or moved there from another disk.
 
 **Checked at run time:** each discharge from C is finite and not negative, and the survey's bed and
 top are in range, or the program stops. The C model runs in a sandbox, where it can read only the
