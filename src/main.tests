@@ -555,6 +555,7 @@ test "each write warns just if the model has been higher below the join, and say
   below_join: NearMm,
   above_join: NearMm,
 ) with scenarios {
+  set_time_limit(120s)
   (survey, edge) = each(("bench.csv", 3000), ("terraces.csv", 2000), ("terraces.csv", 3500))
   join = edge + past_edge
   lowest = each(1, join - below_join)
