@@ -6,7 +6,7 @@ None.
 ## Rules that must always hold
 1. At or below the highest gauging, every discharge in the table is the fitted rating's.
 2. The extension starts from exactly the fitted discharge, so the curve has no step.
-3. Discharge never falls as stage rises, anywhere in the table.
+3. Discharge never falls as stage rises, anywhere in the table, or across any break.
 4. Rows rise strictly, in whole millimeters, and end at the flood stage that I asked for.
 5. A row is marked as measured only if some gauging with flow is at least as high, and otherwise as
    extrapolated.
@@ -14,26 +14,45 @@ None.
 7. My gaugings and surveys are never overwritten, and the C model can read no data but the survey folder.
 8. No file of mine is replaced unless it's empty or an earlier table.
 9. Every row of my gaugings is counted, or they're refused.
+10. At every break, the segment above starts from exactly the discharge of the one below, before
+    rounding, so the rating has no step.
 
 ## Other rules
-- The command fits one power law to the gaugings, unless `--rating` gives one that's already fitted.
-  Ratings with several segments aren't supported.
+- The command fits one power law to the gaugings, or one to each segment if there are breaks, unless
+  `--rating` gives a rating that's already fitted. Each `--segment` adds a segment to that one.
+- Breaks may come in any order. A stage or a gauging exactly at a break belongs to the segment below.
 - The modeled curve is shifted to meet the rating at the highest gauging. It isn't scaled, since that
   would cancel the slope that the hydrographer chose.
 - Where the model's discharge falls as stage rises, the table holds the highest discharge so far until
   the model regains it, and a warning says so.
 - A flood above either end of the survey is refused, since it would rest on banks that nobody measured.
 - The table starts at the lowest gauging. It has a row there, at the highest gauging, at the flood
-  stage and at each multiple of `--step`, but none above the flood stage.
+  stage, at each break and at each multiple of `--step`, but none below the lowest gauging or above
+  the flood stage.
 - The flood stage may be below the highest gauging, but not below the lowest.
 - Discharges are rounded to 0.001 m³/s. A stage that isn't a whole number of millimeters is refused.
 - Gaugings are refused if any quoted cell, even in the header or an ignored column, runs over a line
   break, which may be a lone CR. The message names the line on which the first such cell begins.
 - Gaugings are refused if their highest stage has no gauging with flow, even under `--rating`.
-- The fit is by least squares on logarithms, and needs flow at three different stages. A gauging with
-  no flow is listed, but isn't fitted.
-- The fitted stage of zero flow lies between 1 mm and ten times the gauged range below the lowest flow.
-- The printed formula is exactly the one that's used, so passing it to `--rating` repeats a table.
+- Each segment is fitted to its own gaugings, going up, by least squares on logarithms. The lowest, or
+  a rating with no breaks, needs flow at three different stages, and a higher one at two. A gauging
+  with no flow is listed, but isn't fitted.
+- The lowest segment's fitted stage of zero flow, E, lies between 1 mm and ten times its gauged range
+  below its lowest flow. A higher one's lies below its break, by 1 mm to ten times the height of its
+  highest flow above the break. E is rounded to the millimeter, and B, for that E, to five places.
+- A segment is refused as not rising if the B of its best fit, once rounded, isn't above zero.
+- A higher segment's C is settled by the discharge at its break, and is only shown to six significant
+  digits. Every other printed number is exactly the one that's used, so passing them to `--rating` and
+  `--segment` repeats a table.
+- These are a wrong command line: `--break` with `--rating`, `--segment` without it, the same break
+  twice, a break that isn't a valid stage, an E that isn't below its break, and a B that isn't above 0.
+- These fail as an input does: a break that isn't below the highest gauging, which is checked first, a
+  segment with too few stages or that isn't rising, a break at which the segment below has no flow
+  before rounding, and a segment whose C is beyond a float's range, about 10^±308. The message gives
+  the break below the segment, or for the lowest, the one above.
+- A `--segment` may start below the lowest gauging, and needs no gaugings of its own.
+- `breaks` replaces all of the breaks and fits again. It saves nothing, and keeps the slope and
+  roughness. If it fails, the rating stays as it was. Under `--rating` it's refused, even with `none`.
 - A departure is the gauged discharge less the curve's, and its percentage is of the curve's.
 - The highest gauging has to be above the survey's bed, and no higher than either of its ends.
 - If the flood is above the highest gauging, each successful `write` warns when the model's rounded
@@ -46,8 +65,9 @@ None.
   within 10,000 m of the datum, and offsets within 10,000 km. These keep the model's answers finite.
 - The inputs are read once, at the start, so a later edit to one doesn't reach the table.
 - Only `write` saves anything, and it replaces the table. Changes of roughness aren't saved to the
-  survey. A session gives a warning if it ends with no table, or with a `slope` or `roughness` since
-  the last one. One that's ended by an error or a signal doesn't.
+  survey. A session gives a warning if it ends with no table, or with a `slope`, `roughness` or
+  `breaks` since the last one, which it calls a change of the model. A command that fails isn't a
+  change. A session that's ended by an error or a signal gives no warning.
 - An earlier table has the table's header as its first line, and a second line that ends in
   `,measured`. A spreadsheet's byte-order mark and CR LF make no difference.
 - `--out` is refused if it leads to this run's gaugings or survey, whatever they hold, or to any other
