@@ -1,7 +1,8 @@
 import ./gaugings { Gauging }
+import ./power_law { PowerLaw }
 import ./units { Flow }
 
-const square = Rating { coefficient: 10.0, zero_flow: 0.5, exponent: 2.0 }
+const square = Rating(PowerLaw { coefficient: 10.0, zero_flow: 0.5, exponent: 2.0 })
 
 fn two_gaugings() -> Gaugings { Gaugings.parse("stage,discharge\n2.5,43\n1,2.4\n") }
 
@@ -23,7 +24,11 @@ test "one gauging is enough for a rating that's given" {
 }
 
 test "a discharge that's too large is refused" {
-  expect Curve.new(Rating { ..square, exponent: 100.0 }, two_gaugings(), [1]) fails TooLarge {}
+  expect Curve.new(
+    Rating(PowerLaw { coefficient: 10.0, zero_flow: 0.5, exponent: 100.0 }),
+    two_gaugings(),
+    [1],
+  ) fails TooLarge {}
   expect Curve.new(square, two_gaugings(), [0, Flow.units(Int.max_value())]) fails TooLarge {}
 }
 
@@ -44,7 +49,7 @@ test "a rating that's level isn't refused" {
   expect refuse_fall([0, 0, 1, 1], 1) succeeds
 
   // There's no flow up to 2 m, and then nearly the same at every stage.
-  flat = Rating { coefficient: 1e15, zero_flow: 2.0, exponent: each(1e-5, 1e-13, 1e-300) }
+  flat = Rating(PowerLaw { coefficient: 1e15, zero_flow: 2.0, exponent: each(1e-5, 1e-13, 1e-300) })
   expect Curve.new(flat, two_gaugings(), [1]) succeeds
 }
 
@@ -60,7 +65,7 @@ test "a rating like a river's is never refused" (
   gauged: [Millimeters; 2],
 ) {
   datum = each(0, 4_321_000)
-  rating = Rating { coefficient, zero_flow: F64(datum + zero_flow) / 1000.0, exponent }
+  rating = Rating(PowerLaw { coefficient, zero_flow: F64(datum + zero_flow) / 1000.0, exponent })
   gaugings =
     Gaugings.of(gauged.map(mm => Gauging { stage: Meters.units(datum + mm), discharge: 1.0 }))
   expect Curve.new(rating, gaugings, [1]) succeeds

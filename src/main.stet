@@ -6,7 +6,8 @@ import system
 import ./gaugings { Gaugings }
 import ./hydraulics { Model, Slope }
 import ./output { Output }
-import ./rating { Finite, Positive, Rating }
+import ./power_law { Finite, Positive, PowerLaw }
+import ./rating { Rating }
 import ./session { Session }
 import ./stage_table { Step }
 import ./trial { Trial, UpperCount }
@@ -54,7 +55,7 @@ fn read_gaugings(path: Path) -> Gaugings {
 
 fn choose_rating(options: Options, gaugings: Gaugings) -> Rating {
   (coefficient, zero_flow, exponent) = options.rating else return Rating.fit(gaugings)
-  Rating { coefficient, zero_flow, exponent }
+  Rating(PowerLaw { coefficient, zero_flow, exponent })
 }
 
 fn open_model(options: Options) -> Model {

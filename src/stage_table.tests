@@ -1,11 +1,12 @@
 import ./gaugings { Gaugings }
+import ./power_law { PowerLaw }
 import ./rating { Rating }
 import ./units { Flow }
 
 // The gaugings run from -0.13 m to 0.125 m, and the model gains 1 m3/s with each millimeter.
 fn sample_curve() -> Curve {
   Curve.new(
-    Rating { coefficient: 10.0, zero_flow: -0.2, exponent: 1.0 },
+    Rating(PowerLaw { coefficient: 10.0, zero_flow: -0.2, exponent: 1.0 }),
     Gaugings.parse("stage,discharge\n-0.13,0.7\n0.125,3.3\n"),
     List.filled_by(200, i => Discharge.of(Flow(i)) else panic("it isn't negative")),
   )

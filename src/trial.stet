@@ -101,7 +101,7 @@ fn Trial.modeled(self, stages: [Stage]) -> List<Discharge> {
 
 pub fn Trial.summary(self) -> Text {
   count = @gaugings.by_stage.size.with_noun("gauging", "gaugings")
-  "{count} from {@gaugings.lowest()} m to {@gaugings.highest()} m\nrating: {@rating.formula()}\n"
+  "{count} from {@gaugings.lowest()} m to {@gaugings.highest()} m\n{@rating.formulas()}"
 }
 
 fn Trial.settings(self) -> Text {

@@ -3,6 +3,7 @@ import grants
 import sim
 import ./gaugings { Gauging }
 import ./hydraulics { Roughness, Slope }
+import ./power_law { PowerLaw }
 import ./stage_table { StageTable }
 
 table Survey | top_mm: Int {
@@ -18,7 +19,7 @@ fn open_survey(survey: Survey, slope: Slope) -> Model {
   Model.open(grants.readable("testdata/surveys"), "{survey.name}.csv", slope)
 }
 
-const square = Rating { coefficient: 10.0, zero_flow: 0.0, exponent: 2.0 }
+const square = Rating(PowerLaw { coefficient: 10.0, zero_flow: 0.0, exponent: 2.0 })
 
 // A row as a reader of the file sees it, in millimeters and liters per second.
 type Printed { stage: Int, discharge: Int, source: Text }

@@ -1,15 +1,18 @@
-import ./gaugings { Gauging }
+import ./gaugings { Gaugings }
+import ./rating { Rating }
 import ./units { Meters }
 
-fn fit_rows(rows: Str) -> Rating { Rating.fit(Gaugings.parse("stage,discharge\n{rows}")) }
+fn fit_rows(rows: Str) -> PowerLaw {
+  PowerLaw.fit(Gaugings.parse("stage,discharge\n{rows}").by_stage)
+}
 
-const square = Rating { coefficient: 10.0, zero_flow: 0.5, exponent: 2.0 }
+const square = PowerLaw { coefficient: 10.0, zero_flow: 0.5, exponent: 2.0 }
 
-expect square.discharge(2.5) == 40
-expect square.discharge(each(0.5, -3)) == 0
-expect Rating { ..square, exponent: 100.0 }.discharge(100) is none
+expect Rating(square).discharge(2.5) == 40
+expect Rating(square).discharge(each(0.5, -3)) == 0
+expect Rating(PowerLaw { ..square, exponent: 100.0 }).discharge(100) is none
 expect square.formula() == "Q = 10 (h - 0.5)^2"
-expect Rating { ..square, zero_flow: -0.25 }.formula() == "Q = 10 (h + 0.25)^2"
+expect PowerLaw { ..square, zero_flow: -0.25 }.formula() == "Q = 10 (h + 0.25)^2"
 expect six_digits(0.00123456789) == 0.00123457
 
 type Coefficient = F64 where 1e-4 <= it <= 1e5
@@ -23,20 +26,20 @@ test "the discharge is the power law's, from the first millimeter of depth" (
   depth_mm: DepthMm,
 ) {
   zero_mm = each(-1250, 0, 312_407)
-  rating = Rating { coefficient, zero_flow: F64(zero_mm) / 1000.0, exponent }
+  rating = Rating(PowerLaw { coefficient, zero_flow: F64(zero_mm) / 1000.0, exponent })
   expected = (coefficient.ln() + exponent * (F64(depth_mm) / 1000.0).ln()).exp()
   expect rating.discharge(Meters.units(zero_mm + depth_mm)) is some(discharge)
     and (F64(discharge) - expected).abs() <= 0.0005 + 1e-9 * expected
 }
 
-expect Rating { ..square, exponent: 1.0 }.discharge(0.501) == 0.01
+expect Rating(PowerLaw { ..square, exponent: 1.0 }).discharge(0.501) == 0.01
 
-test "the formula has the rating's exact numbers" (rating: Rating) {
-  formula = rating.formula().replace("(", "").replace(")^", " ")
+test "the formula has the rating's exact numbers" (law: PowerLaw) {
+  formula = law.formula().replace("(", "").replace(")^", " ")
   ["Q", "=", coefficient, "h", sign, offset, exponent] =
     formula.words().list() else panic("the formula has another shape")
-  expect coefficient.to_float() == rating.coefficient and exponent.to_float() == rating.exponent
-  expect "{sign}{offset}".to_float() == -rating.zero_flow
+  expect coefficient.to_float() == law.coefficient and exponent.to_float() == law.exponent
+  expect "{sign}{offset}".to_float() == -law.zero_flow
 }
 
 test "gaugings that follow a power law give that law back" {
@@ -48,7 +51,7 @@ test "gaugings that follow a power law give that law back" {
     discharge: coefficient * depth.pow(exponent),
   })
 
-  expect Rating.fit(Gaugings.of(gauged)) == Rating { coefficient, zero_flow, exponent }
+  expect PowerLaw.fit(Gaugings.of(gauged).by_stage) == PowerLaw { coefficient, zero_flow, exponent }
 }
 
 test "errors of the same ratio above and below the curve cancel out" {
@@ -73,6 +76,6 @@ test "any gaugings are refused, or fitted with a zero below all their flow" (
   gauged: List<Gauging>,
 ) {
   gaugings = Gaugings.of(gauged) catch _ { return }
-  rating = Rating.fit(gaugings) catch _ { return }
-  expect gauged.all(gauging => gauging.discharge == 0.0 or rating.zero_flow < F64(gauging.stage))
+  law = PowerLaw.fit(gaugings.by_stage) catch _ { return }
+  expect gauged.all(gauging => gauging.discharge == 0.0 or law.zero_flow < F64(gauging.stage))
 }
