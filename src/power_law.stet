@@ -85,7 +85,7 @@ fn best_zero_flow(points: [Point]) -> F64 {
 }
 
 // Rounds to six significant digits. Zero and infinity have no digits, and stay as they are.
-fn six_digits(value: F64) -> F64 {
+pub fn six_digits(value: F64) -> F64 {
   magnitude = value.log10().floor().to_int(-300, 300) else return value
   digits = (value / F64.powi(10.0, magnitude - 5)).round().to_int() else panic("it has six digits")
   F64.from_decimal(digits, magnitude - 5)

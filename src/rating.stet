@@ -1,15 +1,99 @@
-// The rating, which gives the discharge up to the highest gauging.
+// The rating, which gives the discharge up to the highest gauging. It's split at stages called
+// breaks, and has a power law for each segment.
 import ./gaugings { Gaugings }
-import ./power_law { PowerLaw }
+import ./power_law { Finite, Positive, PowerLaw, six_digits }
 import ./units { Discharge, Stage, rounded_discharge }
 
-pub type Rating { pub readonly lowest: PowerLaw }
+// A segment above a break, without the coefficient, which the segment below it settles.
+pub data Shape { above: Stage, zero_flow: Finite, exponent: Positive }
+  where zero_flow < F64(above), "a segment's E has to be below its break"
 
-pub fn Rating.new(lowest: PowerLaw) -> Rating { Rating { lowest } }
+// `start` is the discharge at the break, before rounding. The coefficient is only for printing.
+pub data Segment { shape: Shape, start: Positive, shown_coefficient: Positive }
+
+// This is the power law, written so that it gives exactly `start` at the break.
+fn Segment.flow(self, stage: Stage) -> F64 {
+  depth_ratio = (F64(stage) - @shape.zero_flow) / (F64(@shape.above) - @shape.zero_flow)
+  @start * depth_ratio.pow(@shape.exponent)
+}
+
+fn Segment.formula(self) -> Text {
+  Shape { zero_flow, exponent, .. } = @shape
+  PowerLaw { coefficient: @shown_coefficient, zero_flow, exponent }.formula()
+}
+
+pub type Rating { pub readonly lowest: PowerLaw, pub readonly higher: List<Segment> }
+
+// A break that can't be used.
+pub type BadBreak =
+  | not_below_highest(at: Stage, highest: Stage)
+  | no_flow(at: Stage)
+  | coefficient_out_of_range(at: Stage)
+
+BadBreak is Shown {
+  fn text(self) -> Text {
+    match self {
+      :not_below_highest(at, highest) =>
+        "the break at {at} m isn't below the highest gauging, at {highest} m"
+      :no_flow(at) => "the rating has no flow at the break at {at} m"
+      :coefficient_out_of_range(at) => "the segment above {at} m has a C that's out of range"
+    }
+  }
+}
+
+// The rating with no breaks.
+pub fn Rating.new(lowest: PowerLaw) -> Rating { Rating { lowest, higher: [] } }
+
+// The shapes may be in any order.
+pub fn Rating.given(lowest: PowerLaw, shapes: [Shape], gaugings: Gaugings) -> Rating {
+  rising = shapes.sorted_by(shape => shape.above)
+  refuse_high_break(rising.map(shape => shape.above), gaugings.highest())
+  var rating = Rating(lowest)
+  for shape in rising { rating.add(shape) }
+  rating
+}
 
 pub fn Rating.fit(gaugings: Gaugings) -> Rating { Rating(PowerLaw.fit(gaugings.by_stage)) }
 
-// Returns none if the discharge is too large to hold.
-pub fn Rating.discharge(self, stage: Stage) -> Discharge? { rounded_discharge(@lowest.flow(stage)) }
+fn refuse_high_break(breaks: [Stage], highest: Stage) {
+  if breaks.first_where(stage => stage >= highest) is some(at) {
+    fail BadBreak.not_below_highest(at, highest)
+  }
+}
 
-pub fn Rating.formulas(self) -> Text { "rating: {@lowest.formula()}\n" }
+// Adds a segment above all the others.
+fn Rating.add(edit self, shape: Shape) {
+  require @higher.last() is not some(below) or below.shape.above < shape.above
+
+  start = @start_at(shape.above)
+  coefficient = start / (F64(shape.above) - shape.zero_flow).pow(shape.exponent)
+  shown_coefficient =
+    Positive.of(six_digits(coefficient)) else fail BadBreak.coefficient_out_of_range(shape.above)
+  @higher.push(Segment { shape, start, shown_coefficient })
+}
+
+// The discharge that a segment above this break would start from.
+fn Rating.start_at(self, at: Stage) -> Positive {
+  flow = @flow(at)
+  if flow == 0.0 { fail BadBreak.no_flow(at) }
+  Positive.of(flow) else fail BadBreak.coefficient_out_of_range(at)
+}
+
+fn Rating.breaks_below(self, stage: Stage) -> Int {
+  @higher.partition_point(segment => segment.shape.above < stage)
+}
+
+// The discharge before it's rounded. A stage at a break belongs to the segment below.
+fn Rating.flow(self, stage: Stage) -> F64 {
+  passed = @breaks_below(stage)
+  if passed == 0 { @lowest.flow(stage) } else { @higher[passed - 1].flow(stage) }
+}
+
+// Returns none if the discharge is too large to hold.
+pub fn Rating.discharge(self, stage: Stage) -> Discharge? { rounded_discharge(@flow(stage)) }
+
+// Returns a line for each segment, lowest first.
+pub fn Rating.formulas(self) -> Text {
+  "rating: {@lowest.formula()}\n"
+    + @higher.map(segment => "above {segment.shape.above} m: {segment.formula()}\n").join("")
+}

@@ -1,0 +1,116 @@
+import ./gaugings { Gauging }
+import ./units { Meters }
+
+const square = PowerLaw { coefficient: 4.0, zero_flow: 0.2, exponent: 2.0 }
+const cube = Shape { above: 2.2, zero_flow: 0.2, exponent: 3.0 }
+
+fn gauged_to(highest: Stage) -> Gaugings {
+  Gaugings.of([Gauging { stage: highest, discharge: 1.0 }])
+}
+
+fn given(lowest: PowerLaw, shapes: [Shape]) -> Rating { Rating.given(lowest, shapes, gauged_to(9)) }
+
+test "each segment's C is settled by the one below, whatever order they're given in" {
+  line = Shape { above: 3.2, zero_flow: -3.8, exponent: 1.0 }
+  rating = given(square, each([cube, line], [line, cube]))
+  expect rating.formulas() == """
+    rating: Q = 4 (h - 0.2)^2
+    above 2.200 m: Q = 2 (h - 0.2)^3
+    above 3.200 m: Q = 7.71429 (h + 3.8)^1
+
+    """
+  expect rating.discharge(2.199) == 15.984 and rating.discharge(2.2) == 16
+  expect rating.discharge(2.201) == 16.024 and rating.discharge(3.2) == 54
+
+  // The C that's shown would give 54,000.030.
+  expect rating.discharge(6996.2) == 54_000
+}
+
+test "a segment starts from a discharge that's too small to print" {
+  trickle = PowerLaw { coefficient: 1e-4, zero_flow: 0.0, exponent: 1.0 }
+  rating = given(trickle, [Shape { above: 1, zero_flow: 0.0, exponent: 4.0 }])
+  expect rating.discharge(1) == 0 and rating.discharge(6) == 0.13
+}
+
+test "a break has to be below the highest gauging" {
+  expect Rating.given(square, [cube], gauged_to(2.201)) succeeds
+  expect Rating.given(square, [cube], gauged_to(2.2)) fails BadBreak.not_below_highest(2.2, 2.2)
+  expect given(square, [Shape { ..cube, above: 10 }, cube]) fails BadBreak.not_below_highest(10, 9)
+}
+
+test "a break needs flow" {
+  shape = Shape { above: 0.2, zero_flow: -1.0, exponent: 1.0 }
+  expect given(square, [shape]) fails BadBreak.no_flow(0.2)
+  expect given(square, [Shape { ..shape, above: -0.5 }, cube]) fails BadBreak.no_flow(-0.5)
+  expect given(square, [Shape { ..shape, above: 0.201 }]) succeeds
+}
+
+test "a C that no float can hold is refused" {
+  steep = Shape { above: 2.2, zero_flow: each(2.199, -1000.0), exponent: 200.0 }
+  expect given(square, [steep]) fails BadBreak.coefficient_out_of_range(2.2)
+  expect given(PowerLaw { ..square, exponent: 2000.0 }, [
+    cube,
+  ]) fails BadBreak.coefficient_out_of_range(2.2)
+}
+
+type Coefficient = F64 where 1e-4 <= it <= 1e5
+type Exponent = F64 where 0.1 <= it <= 5.0
+type Millimeters = Int where 1 <= it <= 1500
+
+// A segment, by how far its break is above the one before, and its E below that break.
+type Drawn { rise: Millimeters, depth: Millimeters, exponent: Exponent }
+type Stack = List<Drawn> where it.size <= 4
+
+fn draw_rating(datum: Int, coefficient: Coefficient, exponent: Exponent, stack: Stack) -> Rating {
+  var shapes = List<Shape>(), mm = datum
+  for drawn in stack {
+    mm += drawn.rise
+    zero_flow = F64(mm - drawn.depth) / 1000.0
+    shapes.insert(0, Shape { above: Meters.units(mm), zero_flow, exponent: drawn.exponent })
+  }
+
+  lowest = PowerLaw { coefficient, zero_flow: F64(datum) / 1000.0, exponent }
+  Rating.given(lowest, shapes, gauged_to(10_000))
+}
+
+test "there's no step at a break, to the last bit, and no fall across it" (
+  coefficient: Coefficient,
+  exponent: Exponent,
+  stack: Stack,
+) {
+  rating = draw_rating(each(-2000, 4_321_000), coefficient, exponent, stack)
+  for segment in rating.higher {
+    at = segment.shape.above
+    expect segment.flow(at) == rating.flow(at)
+    expect rating.flow(at - 0.001) <= rating.flow(at) <= rating.flow(at + 0.001)
+
+    // A nearly flat segment is the likeliest to fall by rounding.
+    flat = Segment { ..segment, shape: Shape { ..segment.shape, exponent: 1e-15 } }
+    expect rating.flow(at) <= flat.flow(at + 0.001)
+  }
+}
+
+// The claims about measured rows call Rating.discharge, so they'd share a mistake in it.
+test "the discharge matches a plain reading of the rules at every millimeter" (
+  coefficient: Coefficient,
+  exponent: Exponent,
+  stack: Stack,
+) {
+  datum = each(-2000, 4_321_000)
+  rating = draw_rating(datum, coefficient, exponent, stack)
+  var c: F64 = coefficient, e = datum, b: F64 = exponent, from = datum
+  for i in 0..=stack.size {
+    to = from + (stack.get(i)?.rise else 100)
+    for mm in from + 1..=to {
+      expected = c * (F64(mm - e) / 1000.0).pow(b)
+      expect (rating.flow(Meters.units(mm)) - expected).abs() <= 1e-7 * expected
+    }
+
+    next = stack.get(i) else break
+    c = c * (F64(to - e) / 1000.0).pow(b) / (F64(next.depth) / 1000.0).pow(next.exponent)
+    expect (rating.higher[i].shown_coefficient - c).abs() <= 5.1e-6 * c
+    e = to - next.depth
+    b = next.exponent
+    from = to
+  }
+}
