@@ -83,6 +83,10 @@ fn Rating.breaks_below(self, stage: Stage) -> Int {
   @higher.partition_point(segment => segment.shape.above < stage)
 }
 
+pub fn Rating.has_break(self, stage: Stage) -> Bool {
+  @higher.get(@breaks_below(stage))?.shape.above == stage
+}
+
 // The discharge before it's rounded. A stage at a break belongs to the segment below.
 fn Rating.flow(self, stage: Stage) -> F64 {
   passed = @breaks_below(stage)

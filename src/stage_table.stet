@@ -1,6 +1,7 @@
 // The table that's written, with a row for each step of stage.
 import csv
 import ./curve { Curve }
+import ./rating { Rating }
 import ./units { Discharge, Meters, Stage }
 
 pub type Step = Int where it >= 1, "a step has to be at least 1 mm"
@@ -13,11 +14,19 @@ pub type StageTable { pub readonly rows: List<Row> }
     @rows[i - 1].stage < @rows[i].stage and @rows[i - 1].discharge <= @rows[i].discharge
   }
 
-// A row is due at the lowest gauging, the joining stage, the flood stage and each multiple of
-// `step` millimeters, but never above the flood stage.
-pub spec fn is_due(stage: Stage, lowest: Stage, join: Stage, flood: Stage, step: Step) -> Bool {
+// A row is due at the lowest gauging, the joining stage, the flood stage, each break and each
+// multiple of `step` millimeters, but never below the lowest gauging or above the flood stage.
+pub spec fn is_due(
+  stage: Stage,
+  rating: Rating,
+  lowest: Stage,
+  join: Stage,
+  flood: Stage,
+  step: Step,
+) -> Bool {
   is_landmark = stage == lowest or stage == join or stage == flood
-  lowest <= stage <= flood and (is_landmark or stage.units % step == 0)
+  is_break = any segment in rating.higher { segment.shape.above == stage }
+  lowest <= stage <= flood and (is_landmark or is_break or stage.units % step == 0)
 }
 
 pub spec fn has_stage(rows: [Row], stage: Stage) -> Bool {
@@ -31,10 +40,14 @@ pub fn StageTable.new(curve: Curve, flood: Stage, step: Step) -> StageTable {
 
   // It has every row that's due, and no other.
   claim every stage: Stage {
-    if is_due(stage, curve.lowest, curve.join, flood, step) { has_stage(result.rows, stage) }
+    if is_due(stage, curve.rating, curve.lowest, curve.join, flood, step) {
+      has_stage(result.rows, stage)
+    }
   }
 
-  claim every row in result.rows { is_due(row.stage, curve.lowest, curve.join, flood, step) }
+  claim every row in result.rows {
+    is_due(row.stage, curve.rating, curve.lowest, curve.join, flood, step)
+  }
 
   claim result.rows.size > 0 and result.rows[0].stage == curve.lowest
   claim result.rows[result.rows.size - 1].stage == flood
@@ -54,7 +67,8 @@ pub fn StageTable.new(curve: Curve, flood: Stage, step: Step) -> StageTable {
   var rows = List<Row>()
   for millimeters in curve.lowest.units..flood.units + 1 {
     invariant every below: Stage {
-      if below.units < millimeters and is_due(below, curve.lowest, curve.join, flood, step) {
+      if below.units < millimeters
+          and is_due(below, curve.rating, curve.lowest, curve.join, flood, step) {
         has_stage(rows, below)
       }
     }
@@ -66,11 +80,13 @@ pub fn StageTable.new(curve: Curve, flood: Stage, step: Step) -> StageTable {
     }
 
     invariant every row in rows {
-      row.stage.units < millimeters and is_due(row.stage, curve.lowest, curve.join, flood, step)
+      row.stage.units < millimeters
+        and is_due(row.stage, curve.rating, curve.lowest, curve.join, flood, step)
     }
 
     stage: Stage = Meters.units(millimeters)
-    if millimeters % step == 0 or stage == curve.lowest or stage == curve.join or stage == flood {
+    is_landmark = stage == curve.lowest or stage == curve.join or stage == flood
+    if millimeters % step == 0 or is_landmark or curve.rating.has_break(stage) {
       source: Source = if stage <= curve.join { :measured } else { :extrapolated }
       rows.push(Row { stage, discharge: curve.at(stage), source })
     }

@@ -158,7 +158,7 @@ pub fn Trial.extend(self, step: Step) -> Extended {
   claim if succeeds {
     every stage: Stage {
       has_stage(result.stage_table.rows, stage)
-        == is_due(stage, @gaugings.lowest(), @gaugings.highest(), @flood, step)
+        == is_due(stage, @rating, @gaugings.lowest(), @gaugings.highest(), @flood, step)
     }
   }
 
