@@ -7,7 +7,7 @@ import ./gaugings { Gaugings }
 import ./hydraulics { Model, Slope }
 import ./output { Output }
 import ./power_law { Finite, Positive, PowerLaw }
-import ./rating { Rating }
+import ./rating { Rating, Shape, are_distinct }
 import ./session { Session }
 import ./stage_table { Step }
 import ./trial { Trial, UpperCount }
@@ -16,6 +16,11 @@ import ./units { Stage }
 // Saving the table is the only way in which a file is changed, and only a command does that.
 claim never uses files except [files.read, Output.save]
 claim never uses Output.save except [Session.carry_out]
+
+type GivenSegment = (Stage, Finite, Positive) where it.1 < F64(it.0), "E has to be below its break"
+
+type GivenSegments = List<GivenSegment>
+  where are_distinct(it.map(segment => segment.0)), "a break is given twice"
 
 // Extends a rating above its highest gauging.
 data Options {
@@ -27,6 +32,7 @@ data Options {
   out: cli.File,                          // where the write command saves the table
   step: Step = 10,                        // millimeters between rows
   rating: (Positive, Finite, Positive)?,  // use Q = C (h - E)^B, and don't fit a rating
+  segments: GivenSegments,                // add a segment above STAGE to --rating
   upper: UpperCount = 5,                  // compare the model with the N highest gaugings
 }
 
@@ -38,7 +44,8 @@ Options is cli.Cli {
   flood as "--flood STAGE",
   out as "--out FILE",
   step as "--step MM",
-  rating as "--rating C E B"
+  rating as "--rating C E B",
+  segments as "--segment STAGE E B"
 }
 
 // Why the program can't go on, in words for the hydrographer.
@@ -55,7 +62,8 @@ fn read_gaugings(path: Path) -> Gaugings {
 
 fn choose_rating(options: Options, gaugings: Gaugings) -> Rating {
   (coefficient, zero_flow, exponent) = options.rating else return Rating.fit(gaugings)
-  Rating(PowerLaw { coefficient, zero_flow, exponent })
+  shapes = options.segments.map(((above, e, b)) => Shape { above, zero_flow: e, exponent: b })
+  Rating.given(PowerLaw { coefficient, zero_flow, exponent }, shapes, gaugings)
 }
 
 fn open_model(options: Options) -> Model {
@@ -76,6 +84,10 @@ fn run(options: Options) {
 
 fn main() -> u8 {
   options = cli.read<Options>("extend-rating") catch e { return cli.report(e) }
+  if options.rating is none and not options.segments.is_empty() {
+    return cli.report(cli.invalid("extend-rating", "--segment needs --rating"))
+  }
+
   run(options) catch e {
     return io.report(1, "extend-rating: {system.unquoted_line("{e}")}")
   }

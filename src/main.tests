@@ -721,3 +721,135 @@ test "the five highest gaugings are compared, unless --upper says otherwise" wit
     expect stages == ["1.000", "1.500", "2.000", "2.500", "3.000", "mean"]
   })
 }
+
+const split = "{flume} --gaugings gaugings.csv --out table.csv"
+
+// These follow Q = 4 (h - 0.2)^2 up to 2.2 m, and Q = 2 (h - 0.2)^3 above it.
+const two_laws_csv = "stage,discharge\n0.7,1\n1.2,4\n1.7,9\n2.7,31.25\n3.2,54\n"
+
+// A weir up to 1.3 m, then the channel up to 2.6 m, and then the floodplain.
+const three_controls_csv = """
+  stage,discharge
+  0.5,0.53
+  0.7,1.9
+  0.9,4.1
+  1.3,11.8
+  1.6,17.9
+  2,26.1
+  2.4,35.9
+  2.8,50.1
+  3.1,68.9
+  3.4,90.4
+
+  """
+
+const three_controls_stdout = """
+  10 gaugings from 0.500 m to 3.400 m
+  rating: Q = 10.4744 (h - 0.246)^2.1759
+  above 1.300 m: Q = 16.2964 (h - 0.53)^1.25332
+  above 2.600 m: Q = 0.689197 (h + 0.55)^3.55152
+  model: slope 0.001, roughness channel 0.03
+  stage  gauged  modeled  departure  percent
+  2.000  26.100   26.741     -0.641     -2.4
+  2.400  35.900   34.919     +0.981     +2.8
+  2.800  50.100   43.591     +6.509    +14.9
+  3.100  68.900   50.366    +18.534    +36.8
+  3.400  90.400   57.342    +33.058    +57.7
+  mean +22.0%, root mean square 31.4%
+
+  wrote 9 rows to table.csv
+  model: slope 0.001, roughness channel 0.03
+  join: at 3.400 m the model's 57.342 is shifted to the rating's 90.609
+  stage  gauged   curve  departure  percent
+  0.500   0.530   0.531     -0.001     -0.2
+  0.700   1.900   1.879     +0.021     +1.1
+  0.900   4.100   4.158     -0.058     -1.4
+  1.300  11.800  11.744     +0.056     +0.5
+  1.600  17.900  17.739     +0.161     +0.9
+  2.000  26.100  26.412     -0.312     -1.2
+  2.400  35.900  35.711     +0.189     +0.5
+  2.800  50.100  50.472     -0.372     -0.7
+  3.100  68.900  68.444     +0.456     +0.7
+  3.400  90.400  90.609     -0.209     -0.2
+  mean 0.0%, root mean square 0.8%
+
+  """
+
+test "segments that are given in any order are added to the rating" with scenarios {
+  with_tool(() => {
+    write_file("gaugings.csv", three_controls_csv)
+    segments = "--segment 2.6 -0.55 3.55152 --segment 1.3 0.53 1.25332"
+    arguments = "{split} --flood 2.5 --rating 10.4744 0.246 2.1759 {segments}"
+    expect run_command(arguments, input: "write\n")
+      == CommandResult { stdout: three_controls_stdout.replace("9 rows", "5 rows") }
+  })
+}
+
+test "a segment starts from the discharge below it before that's rounded" with scenarios {
+  with_tool(() => {
+    write_file("gaugings.csv", "stage,discharge\n0.1,0.0044\n0.15,0.0122\n0.4,1.58\n0.9,8.2\n")
+    stdout = """
+      4 gaugings from 0.100 m to 0.900 m
+      rating: Q = 1.4 (h - 0)^2.5
+      above 0.150 m: Q = 12.1999 (h - 0.14)^1.5
+      model: slope 0.001, roughness channel 0.03
+      stage  gauged  modeled  departure  percent
+      0.100   0.004    0.224     -0.220    -98.0
+      0.150   0.012    0.438     -0.426    -97.2
+      0.400   1.580    2.175     -0.595    -27.4
+      0.900   8.200    7.919     +0.281     +3.5
+      mean -54.8%, root mean square 70.4%
+
+      wrote 5 rows to table.csv
+      model: slope 0.001, roughness channel 0.03
+      join: at 0.900 m the model's 7.919 is shifted to the rating's 8.083
+      stage  gauged  curve  departure  percent
+      0.100   0.004  0.004      0.000    +10.0
+      0.150   0.012  0.012      0.000     +1.7
+      0.400   1.580  1.617     -0.037     -2.3
+      0.900   8.200  8.083     +0.117     +1.4
+      mean +2.7%, root mean square 5.2%
+
+      """
+    arguments = "{split} --flood 2 --rating 1.4 0 2.5 --segment 0.15 0.14 1.5"
+    expect run_command(arguments, input: "write\n") == CommandResult { stdout }
+  })
+}
+
+fn expect_wrong_command_line(options: Str, reason: Str) {
+  write_file("gaugings.csv", two_laws_csv)
+  session = run_command("{split} --flood 5 {options}", input: "write\n")
+  expect session.exit_code == 2 and session.stdout == "" and session.stderr.contains(reason)
+}
+
+test "a segment that makes no sense is a wrong command line" with scenarios {
+  with_tool(() => {
+    given = "--rating 4 0.2 2 --segment"
+    expect_wrong_command_line("--segment 2.2 0.2 3", "--segment needs --rating")
+    expect_wrong_command_line("{given} 2.2 0.2 3 --segment 1 0 1 --segment 2.20 0 1", "given twice")
+    for e in ["2.2", "2.3"] {
+      expect_wrong_command_line("{given} 2.2 {e} 3", "below its break")
+    }
+
+    for b in ["0", "-1"] {
+      expect_wrong_command_line("{given} 2.2 0.2 {b}", "above zero")
+    }
+
+    for numbers in ["2.2005 0 3", "10000.001 0 3", "high 0 3", "2.2 nan 3", "2.2 0.2"] {
+      expect_wrong_command_line("{given} {numbers}", "--segment")
+    }
+  })
+}
+
+test "a segment that can't be joined on is refused, with its break" with scenarios {
+  with_tool(() => {
+    write_file("gaugings.csv", two_laws_csv)
+    given = "{split} --flood 5 --rating 4 0.2 2 --segment"
+    expect run_command("{given} 3.2 0 1")
+      == refusal("the break at 3.200 m isn't below the highest gauging, at 3.200 m")
+    expect run_command("{given} -0.1 -1 1")
+      == refusal("the rating has no flow at the break at -0.100 m")
+    expect run_command("{given} 2.2 2.199 200")
+      == refusal("the segment above 2.200 m has a C that's out of range")
+  })
+}

@@ -5,8 +5,7 @@ import ./power_law { Finite, Positive, PowerLaw, six_digits }
 import ./units { Discharge, Stage, rounded_discharge }
 
 // A segment above a break, without the coefficient, which the segment below it settles.
-pub data Shape { above: Stage, zero_flow: Finite, exponent: Positive }
-  where zero_flow < F64(above), "a segment's E has to be below its break"
+pub data Shape { above: Stage, zero_flow: Finite, exponent: Positive } where zero_flow < F64(above)
 
 // `start` is the discharge at the break, before rounding. The coefficient is only for printing.
 pub data Segment { shape: Shape, start: Positive, shown_coefficient: Positive }
@@ -23,6 +22,8 @@ fn Segment.formula(self) -> Text {
 }
 
 pub type Rating { pub readonly lowest: PowerLaw, pub readonly higher: List<Segment> }
+
+pub fn are_distinct(breaks: [Stage]) -> Bool { Set.of(breaks).size == breaks.size }
 
 // A break that can't be used.
 pub type BadBreak =
