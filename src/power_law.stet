@@ -18,6 +18,7 @@ pub fn PowerLaw.formula(self) -> Text {
   "Q = {@coefficient} (h {sign} {@zero_flow.abs()})^{@exponent}"
 }
 
+// The messages are for a rating with no breaks.
 pub table FitError | message: Str {
   too_few_stages   | "a rating needs gaugings with flow at three different stages"
   not_rising       | "no rising power law fits these gaugings"
@@ -30,12 +31,8 @@ FitError is Shown {
 // Fits by least squares on the logarithms, so that each gauging's relative error counts alike.
 // The three numbers are rounded, so that the formula which is printed is the one that's used.
 pub fn PowerLaw.fit(by_stage: [Gauging]) -> PowerLaw {
-  points = by_stage
-    .filter(gauging => gauging.discharge > 0.0)
-    .map(gauging => Point { stage: F64(gauging.stage), log_discharge: gauging.discharge.ln() })
-  if Set.of(points.map(point => point.stage.bits())).size < 3 { fail FitError.too_few_stages }
-
-  zero_flow = best_zero_flow(points).round_to(3)
+  points = points_with_flow(by_stage, min_stages: 3)
+  zero_flow = best_zero_flow(points[0].stage, points, zero => regress(points, zero).squared_error)
   line = regress(points, zero_flow)
   PowerLaw {
     coefficient: Positive.of(six_digits(line.intercept.exp())) else fail FitError.not_rising,
@@ -44,17 +41,52 @@ pub fn PowerLaw.fit(by_stage: [Gauging]) -> PowerLaw {
   }
 }
 
+// Fits in the same way, but only among the laws that give `start` at the stage `from`, which is
+// below all of the gaugings. Returns the zero flow and the exponent, which then settle the
+// coefficient.
+pub fn fit_through(from: Stage, start: Positive, by_stage: [Gauging]) -> (Finite, Positive) {
+  points = points_with_flow(by_stage, min_stages: 2)
+  anchor = Point { stage: F64(from), log_discharge: start.ln() }
+  zero_flow = best_zero_flow(
+    anchor.stage,
+    points,
+    zero => regress_through(anchor, points, zero).squared_error,
+  )
+  line = regress_through(anchor, points, zero_flow)
+  (zero_flow, Positive.of(line.slope.round_to(5)) else fail FitError.not_rising)
+}
+
 type Point { stage: F64, log_discharge: F64 }
 type Line { intercept: F64, slope: F64, squared_error: F64 }
 
+fn points_with_flow(by_stage: [Gauging], min_stages: Int) -> List<Point> {
+  points = by_stage
+    .filter(gauging => gauging.discharge > 0.0)
+    .map(gauging => Point { stage: F64(gauging.stage), log_discharge: gauging.discharge.ln() })
+  stages = Set.of(points.map(point => point.stage.bits()))
+  if stages.size < min_stages { fail FitError.too_few_stages }
+  points
+}
+
+// The logarithms of the depth above `zero_flow`, and of the discharge.
+fn Point.logs(self, zero_flow: F64) -> (F64, F64) { ((@stage - zero_flow).ln(), @log_discharge) }
+
 // Regresses the logarithm of discharge on that of the depth above `zero_flow`.
 fn regress(points: [Point], zero_flow: F64) -> Line {
-  pairs = points.map(point => ((point.stage - zero_flow).ln(), point.log_discharge))
+  pairs = points.map(point => point.logs(zero_flow))
   mean_x = pairs.sum(((x, _)) => x) / F64(pairs.size)
   mean_y = pairs.sum(((_, y)) => y) / F64(pairs.size)
-  slope =
-    pairs.sum(((x, y)) => (x - mean_x) * (y - mean_y)) / pairs.sum(((x, _)) => (x - mean_x).powi(2))
-  intercept = mean_y - slope * mean_x
+  best_line(pairs, through: (mean_x, mean_y))
+}
+
+fn regress_through(anchor: Point, points: [Point], zero_flow: F64) -> Line {
+  best_line(points.map(point => point.logs(zero_flow)), through: anchor.logs(zero_flow))
+}
+
+fn best_line(pairs: [(F64, F64)], through: (F64, F64)) -> Line {
+  (x0, y0) = through
+  slope = pairs.sum(((x, y)) => (x - x0) * (y - y0)) / pairs.sum(((x, _)) => (x - x0).powi(2))
+  intercept = y0 - slope * x0
   Line {
     intercept,
     slope,
@@ -65,23 +97,22 @@ fn regress(points: [Point], zero_flow: F64) -> Line {
 const grid_steps = 100
 const grid_passes = 4
 
-// Searches from a millimeter below the lowest point down to ten times the points' range of stage.
+// Searches from a millimeter below `lowest` down to ten times the highest point's height above it.
 // Scattered gaugings can favor an ever deeper zero, while the curve through them hardly changes.
 // The error may have several minima, so each pass scans a grid, and the next scans around its best.
-fn best_zero_flow(points: [Point]) -> F64 {
-  lowest = points[0].stage
+// The answer is rounded to the millimeter.
+fn best_zero_flow(lowest: F64, points: [Point], squared_error: fn(F64) -> F64) -> F64 {
   range = points[points.size - 1].stage - lowest
   var low = F64.ln(0.001), high = F64.ln(10.0 * range)
   for _ in 0..grid_passes {
     log_depths = List.filled_by(grid_steps + 1, i => low + (high - low) * F64(i) / F64(grid_steps))
-    best = log_depths.find_min_by(
-      log_depth => regress(points, lowest - log_depth.exp()).squared_error
-    ) else panic("the grid isn't empty")
+    best = log_depths.find_min_by(log_depth => squared_error(lowest - log_depth.exp()))
+      else panic("the grid isn't empty")
     low = log_depths[max(best - 1, 0)]
     high = log_depths[min(best + 1, grid_steps)]
   }
 
-  lowest - ((low + high) / 2.0).exp()
+  (lowest - ((low + high) / 2.0).exp()).round_to(3)
 }
 
 // Rounds to six significant digits. Zero and infinity have no digits, and stay as they are.

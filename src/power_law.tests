@@ -79,3 +79,73 @@ test "any gaugings are refused, or fitted with a zero below all their flow" (
   law = PowerLaw.fit(gaugings.by_stage) catch _ { return }
   expect gauged.all(gauging => gauging.discharge == 0.0 or law.zero_flow < F64(gauging.stage))
 }
+
+// Fits a segment that starts from 16 m3/s at 2.2 m.
+fn fit_above(rows: Str) -> (Finite, Positive) {
+  fit_through(2.2, 16.0, Gaugings.parse("stage,discharge\n{rows}").by_stage)
+}
+
+test "gaugings that follow a power law through the start give that law back" {
+  from = each(Stage(-1.25), Stage(312.407))
+  depth = each(Meters(0.001), Meters(0.77), Meters(12))
+  exponent = each(0.5, 1.66667, 4.0)
+  gauged = [Meters(0.1), Meters(0.45), Meters(1.6)].map(height => Gauging {
+    stage: from + height,
+    discharge: 0.0123 * (F64(depth + height) / F64(depth)).pow(exponent),
+  })
+
+  expect fit_through(from, 0.0123, gauged) == (F64(from - depth), exponent)
+}
+
+expect fit_above("2.3,0\n2.7,25\n2.7,39.0625\n3.2,54\n") == (0.2, 3.0)
+
+test "a segment's zero is below its start, by 1 mm to ten times its highest flow's height" {
+  expect fit_above("3.2,32\n4.2,64\n").0 == -17.8
+  expect fit_above("3.2,1000\n4.2,1001\n").0 == 2.199
+
+  // A dry gauging higher up doesn't deepen the search.
+  rows = Gaugings.parse("stage,discharge\n3.2,32\n4.2,64\n5,0\n6,1\n").by_stage
+  expect fit_through(2.2, 16.0, rows[..3]).0 == -17.8
+}
+
+expect fit_above(each("3,20\n", "3,20\n3,21\n", "2.5,0\n3,20\n")) fails FitError.too_few_stages
+expect fit_above(each("3,16\n4,16\n", "3,12\n4,9\n", "3,9\n4,12\n")) fails FitError.not_rising
+
+type HeightMm = Int where 1 <= it <= 300
+type Gain = F64 where 1.01 <= it <= 20.0
+
+// The best exponent for one zero, and its error, straight from the rule.
+fn plain_fit(heights: [HeightMm], gains: [Gain], depth_mm: Int) -> (F64, F64) {
+  var xx = 0.0, xy = 0.0, yy = 0.0
+  for i, height in heights {
+    x = (F64(depth_mm + height) / F64(depth_mm)).ln()
+    y = gains[i].ln()
+    xx += x * x
+    xy += x * y
+    yy += y * y
+  }
+
+  (xy / xx, yy - xy * xy / xx)
+}
+
+test "a segment's zero is within a millimeter of the best, by a scan of them all" (
+  heights: [HeightMm; 4],
+  gains: [Gain; 4],
+) {
+  highest = heights.max() else panic("there are four")
+  if heights.all(height => height == highest) { return }
+  gauged = List.filled_by(4, i => Gauging {
+    stage: Meters.units(2200 + heights[i]),
+    discharge: 16.0 * gains[i],
+  })
+
+  (zero_flow, exponent) = fit_through(2.2, 16.0, Gaugings.of(gauged).by_stage)
+  depth_mm = 2200 - ((zero_flow * 1000.0).round().to_int() else panic("it's finite"))
+  expect zero_flow == F64(2200 - depth_mm) / 1000.0 and 1 <= depth_mm <= 10 * highest
+  expect (exponent - plain_fit(heights, gains, depth_mm).0).abs() <= 5.01e-6
+
+  errors = List.filled_by(10 * highest, i => plain_fit(heights, gains, i + 1).1)
+  least = errors.min_by(error => error) else panic("there are some")
+  nearby = errors[max(depth_mm - 2, 0)..min(depth_mm + 1, errors.size)]
+  expect nearby.any(error => error <= least + 1e-9)
+}
