@@ -105,3 +105,15 @@ pub fn Gaugings.highest(self) -> Stage {
 
   @by_stage[@by_stage.size - 1].stage
 }
+
+// Those at or below the stage.
+pub fn Gaugings.up_to(self, stage: Stage) -> [Gauging] {
+  @by_stage[..@by_stage.partition_point(gauging => gauging.stage <= stage)]
+}
+
+// Those above `low`, and at or below `high`.
+pub fn Gaugings.between(self, low: Stage, high: Stage) -> [Gauging] {
+  require low <= high
+
+  @by_stage[@up_to(low).size..@up_to(high).size]
+}

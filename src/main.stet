@@ -7,7 +7,7 @@ import ./gaugings { Gaugings }
 import ./hydraulics { Model, Slope }
 import ./output { Output }
 import ./power_law { Finite, Positive, PowerLaw }
-import ./rating { Rating, Shape, are_distinct }
+import ./rating { Breaks, Rating, Shape, are_distinct }
 import ./session { Session }
 import ./stage_table { Step }
 import ./trial { Trial, UpperCount }
@@ -24,16 +24,17 @@ type GivenSegments = List<GivenSegment>
 
 // Extends a rating above its highest gauging.
 data Options {
-  gaugings: cli.File,                     // CSV with the columns stage (m) and discharge (m3/s)
-  surveys: cli.File,                      // the folder of cross-section surveys
-  section: Text,                          // the survey's file name in that folder
-  slope: Slope,                           // the first energy slope to try, such as 0.001
-  flood: Stage,                           // the table's last stage, in meters
-  out: cli.File,                          // where the write command saves the table
-  step: Step = 10,                        // millimeters between rows
+  gaugings: cli.File,  // CSV with the columns stage (m) and discharge (m3/s)
+  surveys: cli.File,  // the folder of cross-section surveys
+  section: Text,  // the survey's file name in that folder
+  slope: Slope,  // the first energy slope to try, such as 0.001
+  flood: Stage,  // the table's last stage, in meters
+  out: cli.File,  // where the write command saves the table
+  step: Step = 10,  // millimeters between rows
+  breaks: Breaks,  // fit a new segment above STAGE, and repeat for more
   rating: (Positive, Finite, Positive)?,  // use Q = C (h - E)^B, and don't fit a rating
-  segments: GivenSegments,                // add a segment above STAGE to --rating
-  upper: UpperCount = 5,                  // compare the model with the N highest gaugings
+  segments: GivenSegments,  // add a segment above STAGE to --rating, and repeat for more
+  upper: UpperCount = 5,  // compare the model with the N highest gaugings
 }
 
 Options is cli.Cli {
@@ -44,6 +45,7 @@ Options is cli.Cli {
   flood as "--flood STAGE",
   out as "--out FILE",
   step as "--step MM",
+  breaks as "--break STAGE",
   rating as "--rating C E B",
   segments as "--segment STAGE E B"
 }
@@ -61,7 +63,8 @@ fn read_gaugings(path: Path) -> Gaugings {
 }
 
 fn choose_rating(options: Options, gaugings: Gaugings) -> Rating {
-  (coefficient, zero_flow, exponent) = options.rating else return Rating.fit(gaugings)
+  (coefficient, zero_flow, exponent) =
+    options.rating else return Rating.fit(gaugings, options.breaks)
   shapes = options.segments.map(((above, e, b)) => Shape { above, zero_flow: e, exponent: b })
   Rating.given(PowerLaw { coefficient, zero_flow, exponent }, shapes, gaugings)
 }
@@ -82,12 +85,22 @@ fn run(options: Options) {
   session.run()
 }
 
-fn main() -> u8 {
-  options = cli.read<Options>("extend-rating") catch e { return cli.report(e) }
+// A `where` on Options would say this, but then the limits can't tell which option names a path.
+fn conflict(options: Options) -> LogLine? {
   if options.rating is none and not options.segments.is_empty() {
-    return cli.report(cli.invalid("extend-rating", "--segment needs --rating"))
+    return "--segment needs --rating"
   }
 
+  if options.rating is not none and not options.breaks.is_empty() {
+    return "--break can't be used with --rating"
+  }
+
+  none
+}
+
+fn main() -> u8 {
+  options = cli.read<Options>("extend-rating") catch e { return cli.report(e) }
+  if conflict(options) is some(message) { return cli.report(cli.invalid("extend-rating", message)) }
   run(options) catch e {
     return io.report(1, "extend-rating: {system.unquoted_line("{e}")}")
   }

@@ -853,3 +853,103 @@ test "a segment that can't be joined on is refused, with its break" with scenari
       == refusal("the segment above 2.200 m has a C that's out of range")
   })
 }
+
+const two_laws_opening = """
+  5 gaugings from 0.700 m to 3.200 m
+  rating: Q = 4 (h - 0.2)^2
+  above 2.200 m: Q = 2 (h - 0.2)^3
+  model: slope 0.001, roughness channel 0.03
+  stage  gauged  modeled  departure  percent
+  0.700   1.000    5.331     -4.331    -81.2
+  1.200   4.000   12.376     -8.376    -67.7
+  1.700   9.000   21.000    -12.000    -57.1
+  2.700  31.250   41.381    -10.131    -24.5
+  3.200  54.000   52.670     +1.330     +2.5
+  mean -45.6%, root mean square 54.9%
+
+  """
+
+const two_laws_listing = """
+  stage  gauged   curve  departure  percent
+  0.700   1.000   1.000      0.000      0.0
+  1.200   4.000   4.000      0.000      0.0
+  1.700   9.000   9.000      0.000      0.0
+  2.700  31.250  31.250      0.000      0.0
+  3.200  54.000  54.000      0.000      0.0
+  mean 0.0%, root mean square 0.0%
+
+  """
+
+const two_laws_report = """
+  wrote 8 rows to table.csv
+  model: slope 0.001, roughness channel 0.03
+  join: at 3.200 m the model's 52.670 is shifted to the rating's 54.000
+
+  """
+
+test "a rating is split at a break, and the table follows its segments" with scenarios {
+  with_tool(() => {
+    write_file("gaugings.csv", two_laws_csv)
+    expect run_command("{split} --flood 5 --break 2.2", input: "write\n")
+      == CommandResult { stdout: "{two_laws_opening}\n{two_laws_report}{two_laws_listing}" }
+
+    // By hand, the model gives 52.670 at 3.2 m, 71.801 at 4 m and 97.083 at 5 m.
+    expect read_file("table.csv") == """
+      stage,discharge,source
+      0.700,1.000,measured
+      1.000,2.560,measured
+      2.000,12.960,measured
+      2.200,16.000,measured
+      3.000,43.904,measured
+      3.200,54.000,measured
+      4.000,73.131,extrapolated
+      5.000,98.413,extrapolated
+
+      """
+  })
+}
+
+test "breaks may be in any order, and the printed numbers repeat the table" with scenarios {
+  with_tool(() => {
+    write_file("gaugings.csv", three_controls_csv)
+    fitted = run_command("{split} --flood 5 --break 2.6 --break 1.3", input: "write\n")
+    expect fitted == CommandResult { stdout: three_controls_stdout }
+    first_table = read_file("table.csv") else panic("it was written")
+
+    write_file("table.csv", "")
+    numbers = "10.4744 0.246 2.1759 --segment 1.3 0.53 1.25332 --segment 2.6 -0.55 3.55152"
+    expect run_command("{split} --flood 5 --rating {numbers}", input: "write\n") == fitted
+    expect read_file("table.csv") == first_table
+  })
+}
+
+test "a break that makes no sense is a wrong command line" with scenarios {
+  with_tool(() => {
+    expect_wrong_command_line("--break 2.2 --rating 4 0.2 2", "--break can't be used with --rating")
+    expect_wrong_command_line("--break 2.2 --segment 2.5 0.2 3", "--segment needs --rating")
+    expect_wrong_command_line("--break 2.2 --break 2 --break 2.200", "given twice")
+    for stage in ["2.2005", "-10000.001", "none", "nan"] {
+      expect_wrong_command_line("--break {stage}", "--break")
+    }
+  })
+}
+
+test "a segment that can't be fitted is refused, with its break" with scenarios {
+  with_tool(() => {
+    to_break = "{split} --flood 5 --break"
+    write_file("gaugings.csv", two_laws_csv)
+    expect run_command("{to_break} 2.7", input: "write\n")
+      == refusal("the segment above 2.700 m needs gaugings with flow at two different stages")
+    expect run_command("{to_break} -1")
+      == refusal("the segment below -1.000 m needs gaugings with flow at three different stages")
+    expect run_command("{to_break} 2.2 --break 4")
+      == refusal("the break at 4.000 m isn't below the highest gauging, at 3.200 m")
+
+    write_file("gaugings.csv", "stage,discharge\n0.7,1\n1.2,4\n1.7,9\n2.7,12\n3.2,15\n")
+    expect run_command("{to_break} 2.2")
+      == refusal("no rising power law fits the segment above 2.200 m")
+    write_file("gaugings.csv", "stage,discharge\n0.7,9\n1.2,4\n1.7,1\n2.7,12\n3.2,15\n")
+    expect run_command("{to_break} 2.2")
+      == refusal("no rising power law fits the segment below 2.200 m")
+  })
+}

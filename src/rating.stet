@@ -1,7 +1,7 @@
 // The rating, which gives the discharge up to the highest gauging. It's split at stages called
 // breaks, and has a power law for each segment.
 import ./gaugings { Gaugings }
-import ./power_law { Finite, Positive, PowerLaw, six_digits }
+import ./power_law { Finite, FitError, Positive, PowerLaw, fit_through, six_digits }
 import ./units { Discharge, Stage, rounded_discharge }
 
 // A segment above a break, without the coefficient, which the segment below it settles.
@@ -25,11 +25,16 @@ pub type Rating { pub readonly lowest: PowerLaw, pub readonly higher: List<Segme
 
 pub fn are_distinct(breaks: [Stage]) -> Bool { Set.of(breaks).size == breaks.size }
 
+// They may be in any order.
+pub type Breaks = List<Stage> where are_distinct(it), "a break is given twice"
+
 // A break that can't be used.
 pub type BadBreak =
   | not_below_highest(at: Stage, highest: Stage)
   | no_flow(at: Stage)
   | coefficient_out_of_range(at: Stage)
+  | unfit_below(at: Stage, FitError)
+  | unfit_above(at: Stage, FitError)
 
 BadBreak is Shown {
   fn text(self) -> Text {
@@ -38,6 +43,12 @@ BadBreak is Shown {
         "the break at {at} m isn't below the highest gauging, at {highest} m"
       :no_flow(at) => "the rating has no flow at the break at {at} m"
       :coefficient_out_of_range(at) => "the segment above {at} m has a C that's out of range"
+      :unfit_below(at, :too_few_stages) =>
+        "the segment below {at} m needs gaugings with flow at three different stages"
+      :unfit_above(at, :too_few_stages) =>
+        "the segment above {at} m needs gaugings with flow at two different stages"
+      :unfit_below(at, :not_rising) => "no rising power law fits the segment below {at} m"
+      :unfit_above(at, :not_rising) => "no rising power law fits the segment above {at} m"
     }
   }
 }
@@ -54,7 +65,25 @@ pub fn Rating.given(lowest: PowerLaw, shapes: [Shape], gaugings: Gaugings) -> Ra
   rating
 }
 
-pub fn Rating.fit(gaugings: Gaugings) -> Rating { Rating(PowerLaw.fit(gaugings.by_stage)) }
+// Fits each segment to its own gaugings, going up.
+pub fn Rating.fit(gaugings: Gaugings, breaks: Breaks) -> Rating {
+  rising = breaks.sorted()
+  first = rising.first() else return Rating(PowerLaw.fit(gaugings.by_stage))
+  refuse_high_break(rising, gaugings.highest())
+  lowest = PowerLaw.fit(gaugings.up_to(first)) catch e { fail BadBreak.unfit_below(first, e) }
+  var rating = Rating(lowest)
+  for i, above in rising {
+    own = gaugings.between(above, rising.get(i + 1) else gaugings.highest())
+    start = rating.start_at(above)
+    (zero_flow, exponent) = fit_through(above, start, own) catch e {
+      fail BadBreak.unfit_above(above, e)
+    }
+
+    rating.add(Shape { above, zero_flow, exponent })
+  }
+
+  rating
+}
 
 fn refuse_high_break(breaks: [Stage], highest: Stage) {
   if breaks.first_where(stage => stage >= highest) is some(at) {

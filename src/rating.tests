@@ -114,3 +114,90 @@ test "the discharge matches a plain reading of the rules at every millimeter" (
     from = to
   }
 }
+
+fn fit_rows(rows: Str, breaks: Breaks) -> Rating {
+  Rating.fit(Gaugings.parse("stage,discharge\n{rows}"), breaks)
+}
+
+const square_rows = "0.7,1\n1.2,4\n1.7,9\n"
+const cube_rows = "2.7,31.25\n3.2,54\n"
+
+test "a gauging at a break belongs to the segment below" {
+  expect fit_rows("0.7,1\n1.2,4\n2.2,16\n{cube_rows}", [2.2]) == given(square, [cube])
+  expect fit_rows("{square_rows}2.2,16\n3.2,54\n", [2.2]) fails BadBreak.unfit_above(
+    2.2,
+    :too_few_stages,
+  )
+
+  line = Shape { above: 3.2, zero_flow: 2.2, exponent: 1.0 }
+  expect fit_rows("{square_rows}{cube_rows}4.2,108\n5.2,162\n", [3.2, 2.2])
+    == given(square, [cube, line])
+}
+
+test "a dry gauging isn't fitted, even at the top of a segment" {
+  expect fit_rows("{square_rows}2.2,0\n2.3,0\n{cube_rows}", [2.2]) == given(square, [cube])
+}
+
+test "a segment that can't be fitted is named by the break below it, or else the one above" {
+  rows = square_rows + cube_rows
+  expect fit_rows(rows, [2.2, 0.5]) fails BadBreak.unfit_below(0.5, :too_few_stages)
+  expect fit_rows(rows, [2.2, 1.699]) fails BadBreak.unfit_below(1.699, :too_few_stages)
+  expect fit_rows(rows, [2.2, 2.1]) fails BadBreak.unfit_above(2.1, :too_few_stages)
+  expect fit_rows("{rows}4,90\n", [3.5, 2.2]) fails BadBreak.unfit_above(3.5, :too_few_stages)
+  expect fit_rows("1,9\n1.5,5\n2,1\n{cube_rows}", [2.2]) fails BadBreak.unfit_below(
+    2.2,
+    :not_rising,
+  )
+  expect fit_rows("{square_rows}3,12\n4,15\n", [2.2]) fails BadBreak.unfit_above(2.2, :not_rising)
+}
+
+type Scatter = F64 where 0.8 <= it <= 1.25
+
+test "the printed numbers repeat a fitted rating, and no segment depends on higher gaugings" (
+  scatter: [Scatter; 12],
+  offsets: [Millimeters; 2],
+) {
+  datum = each(-2000, 4_321_000)
+  gauged = List.filled_by(12, i => Gauging {
+    stage: Meters.units(datum + 1500 * i),
+    discharge: F64(i + 1).powi(3) * scatter[i],
+  })
+
+  breaks: Breaks = [
+    Meters.units(datum + 10_499 + offsets[1]),
+    Meters.units(datum + 4499 + offsets[0]),
+  ]
+  rating = Rating.fit(Gaugings.of(gauged), breaks)
+  expect rating.lowest == PowerLaw.fit(gauged[..4])
+  expect rating.higher[..1] == Rating.fit(Gaugings.of(gauged[..8]), [breaks[1]]).higher
+
+  // A line then ends in C, E and B, and a higher one starts with its break.
+  printed = rating.formulas()
+    .replace("(h - ", "")
+    .replace("(h + ", "-")
+    .replace(")^", " ")
+    .lines()
+    .map(line => line.words().filter_map(word => word.to_float()))
+  [coefficient, zero_flow, exponent] = printed[0] else panic("the formula has another shape")
+  shapes = printed[1..].map(numbers => Shape {
+    above: Meters.from_float(numbers[0], :half_even) else panic("it's in range"),
+    zero_flow: numbers[2],
+    exponent: numbers[3],
+  })
+
+  expect Rating.given(PowerLaw { coefficient, zero_flow, exponent }, shapes, Gaugings.of(gauged))
+    == rating
+}
+
+test "any gaugings and breaks are refused, or fitted with just those breaks" (
+  gauged: List<Gauging>,
+  stages: List<Stage>,
+) {
+  gaugings = Gaugings.of(gauged) catch _ { return }
+
+  // Breaks at gauged stages are the likeliest to leave each segment enough.
+  spaced = gaugings.by_stage.chunks(4).filter_map(chunk => chunk.get(3)?.stage)
+  breaks: Breaks = Set.of(each(stages, spaced)).keys()
+  rating = Rating.fit(gaugings, breaks) catch _ { return }
+  expect rating.higher.map(segment => segment.shape.above) == breaks.sorted()
+}
