@@ -11,3 +11,11 @@ expect parse(
 expect parse(
   "roughness left {each("", "0", "1e-320", "11", "nan", "0.1 0.2")}"
 ) fails Mistake.bad_roughness
+
+expect parse("breaks 2.6 -1.300  # the weir drowns") == :breaks([2.6, -1.3])
+expect parse("breaks none") == :breaks([])
+expect parse("breaks 2.2 1 2.20") fails Mistake.repeated_break
+
+expect parse(
+  "breaks {each("", "# 2.2", "none 2", "2 none", "2.2005", "10000.001", "nan", "1,3")}"
+) fails Mistake.bad_breaks

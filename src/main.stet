@@ -81,7 +81,8 @@ fn run(options: Options) {
   trial = Trial.new(open_model(options), gaugings, rating, options.flood)
   survey: Path = "{options.surveys.path()}/{options.section}"
   out = Output.new(options.out.path(), options.gaugings.path(), survey)
-  var session = Session { trial, upper: options.upper, step: options.step, out }
+  is_rating_given = options.rating is not none
+  var session = Session { trial, is_rating_given, upper: options.upper, step: options.step, out }
   session.run()
 }
 

@@ -953,3 +953,95 @@ test "a segment that can't be fitted is refused, with its break" with scenarios 
       == refusal("no rising power law fits the segment below 2.200 m")
   })
 }
+
+test "breaks fits the rating again, and breaks none goes back to one power law" with scenarios {
+  with_tool(() => {
+    write_file("gaugings.csv", two_laws_csv)
+    one_law = "rating: Q = 1.50592 (h + 0.173)^2.91164\n"
+    two_laws = "rating: Q = 4 (h - 0.2)^2\nabove 2.200 m: Q = 2 (h - 0.2)^3\n"
+    one_law_listing = """
+      stage  gauged   curve  departure  percent
+      0.700   1.000   1.014     -0.014     -1.4
+      1.200   4.000   3.790     +0.210     +5.5
+      1.700   9.000   9.361     -0.361     -3.9
+      2.700  31.250  32.532     -1.282     -3.9
+      3.200  54.000  51.903     +2.097     +4.0
+      mean +0.1%, root mean square 4.0%
+
+      """
+    replies = [
+      two_laws_opening.replace(two_laws, one_law),
+      two_laws + two_laws_listing,
+      two_laws_report + two_laws_listing,
+      one_law + one_law_listing,
+    ]
+    expect run_command("{split} --flood 5", input: "breaks 2.2\nwrite\nbreaks none\n")
+      == CommandResult {
+        stdout: replies.join("\n"),
+        stderr: "warning: the model has changed since the table was written\n",
+      }
+
+    expect read_file("table.csv")?.contains("\n2.200,16.000,measured\n") == true
+  })
+}
+
+test "breaks replaces all of the breaks, keeps the model and saves nothing" with scenarios {
+  with_tool(() => {
+    write_file("gaugings.csv", three_controls_csv)
+    settings = "slope 0.002\nroughness channel 0.04\n"
+    expect run_command("{split} --flood 5", input: "breaks 1.3\n").exit_code == 0
+    expect read_file("table.csv") is none
+
+    _ = run_command("{split} --flood 5 --break 1.3 --break 2.6", input: "{settings}write\n")
+    expected = read_file("table.csv") else panic("it was written")
+    write_file("table.csv", "")
+    session =
+      run_command("{split} --flood 5 --break 1.75", input: "{settings}breaks 2.6 1.3\nwrite\n")
+    expect session.stderr == "" and read_file("table.csv") == expected
+  })
+}
+
+test "breaks is refused with a rating that's given" with scenarios {
+  command = each("breaks 2", "breaks none")
+  with_tool(() => {
+    write_file("gaugings.csv", two_laws_csv)
+    arguments = "{split} --flood 5 --rating 4 0.2 2 --segment 2.2 0.2 3"
+    expect run_command(arguments, input: "{command}\nwrite\n") == CommandResult {
+      ..refusal("line 1: breaks can't be used with --rating"),
+      stdout: two_laws_opening,
+    }
+
+    expect read_file("table.csv") is none
+  })
+}
+
+test "breaks that fail at a terminal leave the rating as it was, and aren't a change"
+    with scenarios {
+  (stages, reason) = each(
+    ("", "expected breaks none"),
+    ("2 2", "given twice"),
+    ("2 3.2", "the break at 3.200 m"),
+    ("1.7 3", "the segment above 1.700 m"),
+  )
+  with_tool(() => {
+    write_file("gaugings.csv", two_laws_csv)
+    _ = run_command("{split} --flood 5 --break 2.2", input: "write\n")
+    expected = read_file("table.csv") else panic("it was written")
+    write_file("table.csv", "")
+
+    session = start_command("{split} --flood 5 --break 2.2", has_terminal: true)
+    session.type_text("breaks {stages}\nwrite\nbreaks {stages}\nquit\n")
+    expect session.wait_for_exit(1m) == 0 and read_file("table.csv") == expected
+    expect session.terminal_output().contains(reason)
+    expect not session.terminal_output().contains("warning")
+  })
+}
+
+test "both kinds of help list the ways to set breaks" with scenarios {
+  with_tool(() => {
+    options = run_command("--help").stdout
+    expect options.contains("--break STAGE ") and options.contains("--segment STAGE E B ")
+    typed = run_command(inputs, input: "help\n").stdout
+    expect typed.contains("\nbreaks STAGE ") and typed.contains("\nbreaks none ")
+  })
+}

@@ -5,7 +5,7 @@ import ./output { Output }
 import ./stage_table { Step }
 import ./trial { Trial, UpperCount }
 
-// How the saved table stands to the model.
+// How the saved table stands to the model and the rating.
 pub table TableState | warning: Str? {
   unwritten          | "no table was written: the write command does that"
   outdated           | "the model has changed since the table was written"
@@ -14,6 +14,7 @@ pub table TableState | warning: Str? {
 
 pub data Session {
   trial: Trial,
+  is_rating_given: Bool,
   upper: UpperCount,
   step: Step,
   out: Output,
@@ -65,6 +66,12 @@ fn Session.carry_out(edit self, command: Command) -> Text? {
     :roughness(zone, roughness) => {
       if not @trial.model.set_roughness(zone, roughness) { fail Mistake.unknown_zone(zone) }
       @note_change()
+    }
+    :breaks(breaks) => {
+      if @is_rating_given { fail Mistake.rating_is_given }
+      reply = @trial.refit(breaks)
+      @note_change()
+      return reply
     }
     :compare => {}
     :write => return @write()

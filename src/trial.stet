@@ -3,7 +3,7 @@ import ./curve { Curve, is_in_range, is_sound }
 import ./departures { Departure, listing }
 import ./gaugings { Gaugings }
 import ./hydraulics { Model }
-import ./rating { Rating }
+import ./rating { Breaks, Rating }
 import ./stage_table { StageTable, Step, has_stage, is_due }
 import ./units { Discharge, Meters, Stage, TooLarge, rounded_discharge }
 
@@ -121,6 +121,19 @@ pub fn Trial.comparison(self, count: UpperCount) -> Text {
   departures =
     List.filled_by(upper.size, i => Departure { gauging: upper[i], expected: modeled[i] })
   @settings() + listing(departures, "modeled")
+}
+
+// Fits the rating again with just these breaks. Returns its formulas, and every gauging's departure
+// from it.
+pub fn Trial.refit(edit self, breaks: Breaks) -> Text {
+  rating = Rating.fit(@gaugings, breaks)
+  departures = @gaugings.by_stage.map(gauging => Departure {
+    gauging,
+    expected: rating.discharge(gauging.stage) else fail TooLarge {},
+  })
+
+  @rating = rating
+  @rating.formulas() + listing(departures, "curve")
 }
 
 // A table and the gaugings' departures, which both come from the one curve.

@@ -95,3 +95,10 @@ fn upland_trial(gauged: Stage, flood: Stage) -> Trial {
   model = Model.open(grants.readable("testdata/surveys"), "upland.csv", 0.001)
   Trial.new(model, Gaugings.of([Gauging { stage: gauged, discharge: 1.0 }]), square, flood)
 }
+
+test "a rating that's fitted again, but is too large to list, isn't kept" {
+  gaugings = Gaugings.parse("stage,discharge\n1,1\n2,4\n3,9\n4,1e16\n5,1e20\n")
+  var trial = Trial.new(open_survey(:compound, 0.001), gaugings, square, 5)
+  expect trial.refit([3]) fails TooLarge {}
+  expect trial.rating == square
+}
