@@ -108,12 +108,16 @@ pub fn Gaugings.highest(self) -> Stage {
 
 // Those at or below the stage.
 pub fn Gaugings.up_to(self, stage: Stage) -> [Gauging] {
+  claim result.size <= @by_stage.size and identical(result, @by_stage[..result.size])
+  claim every i, gauging in @by_stage { (i < result.size) == (gauging.stage <= stage) }
+
   @by_stage[..@by_stage.partition_point(gauging => gauging.stage <= stage)]
 }
 
 // Those above `low`, and at or below `high`.
 pub fn Gaugings.between(self, low: Stage, high: Stage) -> [Gauging] {
   require low <= high
+  claim identical(result, @by_stage.filter(gauging => low < gauging.stage <= high))
 
   @by_stage[@up_to(low).size..@up_to(high).size]
 }

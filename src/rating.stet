@@ -12,6 +12,9 @@ pub data Segment { shape: Shape, start: Positive, shown_coefficient: Positive }
 
 // This is the power law, written so that it gives exactly `start` at the break.
 fn Segment.flow(self, stage: Stage) -> F64 {
+  // The prover can't follow `pow`.
+  tested claim if stage == @shape.above { result == @start }
+
   depth_ratio = (F64(stage) - @shape.zero_flow) / (F64(@shape.above) - @shape.zero_flow)
   @start * depth_ratio.pow(@shape.exponent)
 }
@@ -22,6 +25,19 @@ fn Segment.formula(self) -> Text {
 }
 
 pub type Rating { pub readonly lowest: PowerLaw, pub readonly higher: List<Segment> }
+  claim every i in 0..@higher.size {
+    every j in i + 1..@higher.size { @higher[i].shape.above < @higher[j].shape.above }
+  }
+
+  // Each segment starts from exactly what the one below gives at its break.
+  claim every i, segment in @higher {
+    at = segment.shape.above
+    identical(segment.start, if i == 0 { @lowest.flow(at) } else { @higher[i - 1].flow(at) })
+  }
+
+pub spec fn is_break(rating: Rating, stage: Stage) -> Bool {
+  any segment in rating.higher { segment.shape.above == stage }
+}
 
 pub fn are_distinct(breaks: [Stage]) -> Bool { Set.of(breaks).size == breaks.size }
 
@@ -58,15 +74,37 @@ pub fn Rating.new(lowest: PowerLaw) -> Rating { Rating { lowest, higher: [] } }
 
 // The shapes may be in any order.
 pub fn Rating.given(lowest: PowerLaw, shapes: [Shape], gaugings: Gaugings) -> Rating {
+  claim if succeeds {
+    identical(result.lowest, lowest)
+      and is_permutation(result.higher.map(segment => segment.shape), shapes)
+  }
+
+  claim if succeeds {
+    every shape in shapes { shape.above < gaugings.highest() }
+  }
+
   rising = shapes.sorted_by(shape => shape.above)
   refuse_high_break(rising.map(shape => shape.above), gaugings.highest())
   var rating = Rating(lowest)
-  for shape in rising { rating.add(shape) }
+  for i, shape in rising {
+    invariant identical(rating.higher.map(segment => segment.shape), rising[..i])
+
+    rating.add(shape)
+  }
+
   rating
 }
 
 // Fits each segment to its own gaugings, going up.
 pub fn Rating.fit(gaugings: Gaugings, breaks: Breaks) -> Rating {
+  claim if succeeds {
+    result.higher.map(segment => segment.shape.above) == breaks.sorted()
+  }
+
+  claim if succeeds {
+    every stage in breaks { stage < gaugings.highest() }
+  }
+
   rising = breaks.sorted()
   first = rising.first() else return Rating(PowerLaw.fit(gaugings.by_stage))
   refuse_high_break(rising, gaugings.highest())
@@ -110,15 +148,31 @@ fn Rating.start_at(self, at: Stage) -> Positive {
 }
 
 fn Rating.breaks_below(self, stage: Stage) -> Int {
+  claim 0 <= result <= @higher.size
+  claim every i, segment in @higher { (i < result) == (segment.shape.above < stage) }
+
   @higher.partition_point(segment => segment.shape.above < stage)
 }
 
 pub fn Rating.has_break(self, stage: Stage) -> Bool {
+  claim result == is_break(self, stage)
+
   @higher.get(@breaks_below(stage))?.shape.above == stage
 }
 
 // The discharge before it's rounded. A stage at a break belongs to the segment below.
 fn Rating.flow(self, stage: Stage) -> F64 {
+  claim if every segment in @higher { stage <= segment.shape.above } {
+    identical(result, @lowest.flow(stage))
+  }
+
+  claim every i, segment in @higher {
+    if segment.shape.above < stage
+        and (i + 1 == @higher.size or stage <= @higher[i + 1].shape.above) {
+      identical(result, segment.flow(stage))
+    }
+  }
+
   passed = @breaks_below(stage)
   if passed == 0 { @lowest.flow(stage) } else { @higher[passed - 1].flow(stage) }
 }

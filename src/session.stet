@@ -58,6 +58,11 @@ pub fn Session.run(edit self) {
 fn Session.carry_out(edit self, command: Command) -> Text? {
   claim if command is not :write { Output.save never called }
 
+  // Only `breaks` changes the rating, and not if it fails or the rating was given.
+  claim if command is not :breaks(_) or fails or old @is_rating_given {
+    identical(@trial.rating, old @trial.rating)
+  }
+
   match command {
     :slope(slope) => {
       @trial.model.set_slope(slope)

@@ -1,7 +1,7 @@
 // The table that's written, with a row for each step of stage.
 import csv
 import ./curve { Curve }
-import ./rating { Rating }
+import ./rating { Rating, is_break }
 import ./units { Discharge, Meters, Stage }
 
 pub type Step = Int where it >= 1, "a step has to be at least 1 mm"
@@ -25,8 +25,7 @@ pub spec fn is_due(
   step: Step,
 ) -> Bool {
   is_landmark = stage == lowest or stage == join or stage == flood
-  is_break = any segment in rating.higher { segment.shape.above == stage }
-  lowest <= stage <= flood and (is_landmark or is_break or stage.units % step == 0)
+  lowest <= stage <= flood and (is_landmark or is_break(rating, stage) or stage.units % step == 0)
 }
 
 pub spec fn has_stage(rows: [Row], stage: Stage) -> Bool {

@@ -2,7 +2,7 @@
 import ./curve { Curve, is_in_range, is_sound }
 import ./departures { Departure, listing }
 import ./gaugings { Gaugings }
-import ./hydraulics { Model }
+import ./hydraulics { Hydraulics, Model }
 import ./rating { Breaks, Rating }
 import ./stage_table { StageTable, Step, has_stage, is_due }
 import ./units { Discharge, Meters, Stage, TooLarge, rounded_discharge }
@@ -126,6 +126,25 @@ pub fn Trial.comparison(self, count: UpperCount) -> Text {
 // Fits the rating again with just these breaks. Returns its formulas, and every gauging's departure
 // from it.
 pub fn Trial.refit(edit self, breaks: Breaks) -> Text {
+  claim if fails { identical(@rating, old @rating) }
+  claim if succeeds {
+    @rating.higher.map(segment => segment.shape.above) == breaks.sorted()
+  }
+
+  claim identical(@gaugings, old @gaugings) and @flood == old @flood
+  claim never uses Hydraulics
+
+  // It lists each gauging once, against the rating that's kept.
+  claim if succeeds {
+    any listing(listed, _) returned text {
+      result.ends_with(text)
+        and identical(listed.map(departure => departure.gauging), @gaugings.by_stage)
+        and every departure in listed {
+          @rating.discharge(departure.gauging.stage) == departure.expected
+        }
+    }
+  }
+
   rating = Rating.fit(@gaugings, breaks)
   departures = @gaugings.by_stage.map(gauging => Departure {
     gauging,
