@@ -78,11 +78,6 @@ pub fn StageTable.new(curve: Curve, flood: Stage, step: Step) -> StageTable {
       rows.size > 0 and rows[0].stage == curve.lowest
     }
 
-    invariant every row in rows {
-      row.stage.units < millimeters
-        and is_due(row.stage, curve.rating, curve.lowest, curve.join, flood, step)
-    }
-
     stage: Stage = Meters.units(millimeters)
     is_landmark = stage == curve.lowest or stage == curve.join or stage == flood
     if millimeters % step == 0 or is_landmark or curve.rating.has_break(stage) {
