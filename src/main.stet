@@ -24,17 +24,17 @@ type GivenSegments = List<GivenSegment>
 
 // Extends a rating above its highest gauging.
 data Options {
-  gaugings: cli.File,  // CSV with the columns stage (m) and discharge (m3/s)
-  surveys: cli.File,  // the folder of cross-section surveys
-  section: Text,  // the survey's file name in that folder
-  slope: Slope,  // the first energy slope to try, such as 0.001
-  flood: Stage,  // the table's last stage, in meters
-  out: cli.File,  // where the write command saves the table
-  step: Step = 10,  // millimeters between rows
-  breaks: Breaks,  // fit a new segment above STAGE, and repeat for more
+  gaugings: cli.File,                     // CSV with the columns stage (m) and discharge (m3/s)
+  surveys: cli.File,                      // the folder of cross-section surveys
+  section: Text,                          // the survey's file name in that folder
+  slope: Slope,                           // the first energy slope to try, such as 0.001
+  flood: Stage,                           // the table's last stage, in meters
+  out: cli.File,                          // where the write command saves the table
+  step: Step = 10,                        // millimeters between rows
+  breaks: Breaks,                         // split the fitted rating at STAGE
   rating: (Positive, Finite, Positive)?,  // use Q = C (h - E)^B, and don't fit a rating
-  segments: GivenSegments,  // add a segment above STAGE to --rating, and repeat for more
-  upper: UpperCount = 5,  // compare the model with the N highest gaugings
+  segments: GivenSegments,                // add a segment above STAGE to --rating
+  upper: UpperCount = 5,                  // compare the model with the N highest gaugings
 }
 
 Options is cli.Cli {
