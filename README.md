@@ -1,8 +1,9 @@
 # extend-rating
 Extends a stage-discharge rating above its highest gauging. It fits `Q = C (h - E)^B` to the
-gaugings, and holds a surveyed cross-section open in a C model of Manning's equation while you try
-slopes and roughness. It then shifts the modeled curve to meet the rating at the highest gauging,
-writes a stage table up to your flood stage, and lists each gauging's departure from the final curve.
+gaugings, whole or in segments, and holds a surveyed cross-section open in a C model of Manning's
+equation while you try slopes and roughness. It then shifts the modeled curve to meet the rating at
+the highest gauging, writes a stage table up to your flood stage, and lists each gauging's departure
+from the final curve.
 
 ## Running it
 Building it takes a C compiler. The program needs the `.foreign` folder that's built beside it.
@@ -22,6 +23,7 @@ Leave out everything from `<<END` on to type the commands yourself. `--help` lis
 |-|-|
 | `slope S`, `roughness ZONE N` | changes the model, and compares it with the upper gaugings |
 | `compare` | shows that comparison again |
+| `breaks STAGE ...`, `breaks none` | fits the rating again with just these breaks, and prints each gauging's departure from it |
 | `write` | saves the table, and prints each gauging's departure from the final curve |
 | `help`, `quit` | lists the commands, or ends the session, as the end of input does |
 
@@ -35,6 +37,54 @@ Around the highest gauging, the example's table has these rows:
     3.000,99.668,measured
     3.260,117.515,measured
     3.500,136.081,extrapolated
+
+## Ratings with several segments
+One power law seldom suits a weir, a channel and a floodplain at once. Split the rating at stages
+called breaks, with `--break STAGE` for each, or try them in a session:
+
+    out/extend-rating --gaugings example/weir-gaugings.csv --surveys example/surveys \
+      --section bridge.csv --slope 0.0013 --flood 6 --step 500 --out weir-table.csv <<END
+    breaks none
+    breaks 1.2
+    breaks 1.2 3.6
+    write
+    END
+
+The departures' root mean square goes from 9.0% to 3.5% and then 0.8%. The last `breaks` prints:
+
+    rating: Q = 30.3915 (h - 0.435)^2.07102
+    above 1.200 m: Q = 13.6057 (h - 0.055)^1.8381
+    above 3.600 m: Q = 113.316 (h - 2.402)^1.14308
+    stage   gauged    curve  departure  percent
+    0.560    0.410    0.410      0.000      0.0
+    0.700    1.930    1.942     -0.012     -0.6
+    0.880    5.740    5.682     +0.058     +1.0
+    1.150   15.100   15.171     -0.071     -0.5
+    1.520   27.100   27.450     -0.350     -1.3
+    2.140   53.300   52.514     +0.786     +1.5
+    2.870   90.400   91.182     -0.782     -0.9
+    3.480  131.000  130.762     +0.238     +0.2
+    3.950  186.000  186.729     -0.729     -0.4
+    4.300  237.000  235.724     +1.276     +0.5
+    4.620  281.000  281.677     -0.677     -0.2
+    mean -0.1%, root mean square 0.8%
+
+Each segment starts from the discharge that the one below gives at the break, and the table has a row
+there. That settles a higher segment's C, which is only shown to six digits. To repeat a table, pass
+the other numbers back, and note that `(h + 0.5)` means an E of -0.5:
+
+    --rating 30.3915 0.435 2.07102 --segment 1.2 0.055 1.8381 --segment 3.6 2.402 1.14308
+
+**Choosing breaks:**
+- Put a break where the control changes: where the weir drowns, or where water leaves the channel.
+  The survey shows the second, which is 3.6 m in the example.
+- Start with `breaks none`, and read down the percentages. Runs of one sign show that a break is
+  missing, near where they peak. Scatter with no pattern doesn't call for one.
+- Leave flow at three different stages in the lowest segment, and at two in each of the others. A
+  gauging exactly at a break counts for the segment below. With no more than that, a segment can
+  usually pass through its gaugings, so their small departures say nothing about the fit.
+- Use as few as you can. Segments are fitted going up, so moving a break can change all those above it.
+- Look hardest at the highest gauging's departure, since the extension starts from the rating there.
 
 ## Inputs
 Lengths are in meters, above the gauge's datum for stages and elevations. Discharges are in m³/s.
@@ -55,8 +105,9 @@ end the survey at it.
 
 ## What's proved
 **The table,** whatever the gaugings, the rating and the C model's answers are:
-- It has a row at the lowest gauging, at the highest, at the flood stage and at each multiple of the
-  step between, but none above the flood stage and no others. Stage rises strictly, in whole millimeters.
+- It has a row at the lowest gauging, at the highest, at the flood stage, and at each break and each
+  multiple of the step between, but none above the flood stage and no others. Stage rises strictly, in
+  whole millimeters.
 - At or below the highest gauging, each row has the rating's discharge and is marked as measured. All
   other rows are marked as extrapolated.
 - A row is marked as measured only if some gauging with flow is at least as high. Once their rows are
@@ -66,7 +117,16 @@ end the survey at it.
 - The model's discharge that's used at a stage is what C answered for that stage, rounded, and that
   answer was finite and not negative. The same goes for the comparison with the upper gaugings.
 - Discharge never falls. Above the highest gauging that holds by construction. Below it, the rating
-  is checked at every millimeter on each `write`, and refused if it falls.
+  is checked at every millimeter on each `write`, across breaks too, and refused if it falls.
+
+**A rating with breaks,** whenever one is made:
+- It has just the breaks that were asked for, in rising order, and all are below the highest gauging.
+  A rating that's given has each segment's own E and B.
+- Each stage takes its discharge from its own segment, and a stage at a break from the one below.
+- A segment's starting discharge is exactly what the one below gives at the break, before rounding.
+  That its formula gives that same number at the break is only tested.
+- Only `breaks` changes the rating, and not if it fails or the rating was given. Fitting again doesn't
+  touch the model, and lists each gauging once, against the rating that's kept.
 
 **Valid inputs give a table,** though saving it can still fail. Once they're read and there's a rating:
 - They're accepted just if the highest gauging is above the survey's bed, neither it nor the flood is
@@ -94,7 +154,9 @@ top are in range, or the program stops. The C model runs in a sandbox, where it 
 survey folder and the system's own files.
 
 **Only tested:**
-- The fit, the rating's formula and the rounding of discharges. The proofs take these as they are.
+- The fit, each segment's formula and the rounding of discharges. The proofs take these as they are.
+- That each segment is fitted to its own gaugings, that good breaks are accepted, the other refusals
+  of breaks, and that the printed numbers repeat a table.
 - The C model: reading a survey, its bed and top, its hydraulics, and that it answers stages in order.
 - Reading the options, the gaugings and the commands, and passing each on to where it's used. That
   includes that every row of the gaugings is counted, or they're refused.
@@ -102,4 +164,4 @@ survey folder and the system's own files.
   warnings.
 - Finding whether the output has data to lose, is an earlier table, or is the gaugings' file after a move.
 - That the text reaches the file, whole or not at all.
-- The example above, which test/readme.sh runs as it's written.
+- The examples above, which test/readme.sh runs as they're written.
