@@ -26,3 +26,20 @@ awk -F, 'NR > 1 {
 }' table.csv
 test "$(wc -l < table.csv)" -eq 40001
 test "$(sed -n '/curve  departure/,$p' out | wc -l)" -eq 10002
+
+# The same with 99 breaks, none of them on a step, and then again from the numbers that were printed.
+split_table() {
+  "$PROGRAM" --gaugings gaugings.csv --surveys surveys --section wide.csv \
+    --slope 0.0002 --flood 12 --step 100 "$@"
+}
+
+{ echo breaks $(seq -f %.3f 9.851 -0.1 0.05); echo write; } | split_table --out fitted.csv > out
+awk -F, 'NR > 1 { if ($2 < below) exit 1; below = $2 }' fitted.csv
+test "$(grep -c '51,.*,measured$' fitted.csv)" -eq 99
+
+numbers=$(awk -v RS= 'NR == 2' out | sed -n '
+  s/(h - //; s/(h + /-/; s/)^/ /
+  s/^rating: Q =/--rating/p
+  s/^above \(.*\) m: Q = [^ ]*/--segment \1/p')
+echo write | split_table --out given.csv $numbers > out
+cmp fitted.csv given.csv
