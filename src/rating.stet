@@ -178,7 +178,11 @@ fn Rating.flow(self, stage: Stage) -> F64 {
 }
 
 // Returns none if the discharge is too large to hold.
-pub fn Rating.discharge(self, stage: Stage) -> Discharge? { rounded_discharge(@flow(stage)) }
+pub fn Rating.discharge(self, stage: Stage) -> Discharge? {
+  claim result == rounded_discharge(@flow(stage))
+
+  rounded_discharge(@flow(stage))
+}
 
 // Returns a line for each segment, lowest first.
 pub fn Rating.formulas(self) -> Text {
