@@ -32,7 +32,10 @@ FitError is Shown {
 // The three numbers are rounded, so that the formula which is printed is the one that's used.
 pub fn PowerLaw.fit(by_stage: [Gauging]) -> PowerLaw {
   points = points_with_flow(by_stage, min_stages: 3)
-  zero_flow = best_zero_flow(points[0].stage, points, zero => regress(points, zero).squared_error)
+  lowest = points[0].stage
+  best =
+    best_zero_flow(lowest, whole_span(lowest, points), zero => regress(points, zero).squared_error)
+  zero_flow = best.round_to(3)
   line = regress(points, zero_flow)
   PowerLaw {
     coefficient: Positive.of(six_digits(line.intercept.exp())) else fail FitError.not_rising,
@@ -47,11 +50,12 @@ pub fn PowerLaw.fit(by_stage: [Gauging]) -> PowerLaw {
 pub fn fit_through(from: Stage, start: Positive, by_stage: [Gauging]) -> (Finite, Positive) {
   points = points_with_flow(by_stage, min_stages: 2)
   anchor = Point { stage: F64(from), log_discharge: start.ln() }
-  zero_flow = best_zero_flow(
+  best = best_of_minima(
     anchor.stage,
-    points,
+    whole_span(anchor.stage, points),
     zero => regress_through(anchor, points, zero).squared_error,
   )
+  zero_flow = best.round_to(3)
   line = regress_through(anchor, points, zero_flow)
   (zero_flow, Positive.of(line.slope.round_to(5)) else fail FitError.not_rising)
 }
@@ -97,22 +101,48 @@ fn best_line(pairs: [(F64, F64)], through: (F64, F64)) -> Line {
 const grid_steps = 100
 const grid_passes = 4
 
-// Searches from a millimeter below `lowest` down to ten times the highest point's height above it.
+// The logarithms of two depths, between which to search for the zero flow.
+type Span { low: F64, high: F64 }
+
+// From a millimeter below `lowest` down to ten times the highest point's height above it.
 // Scattered gaugings can favor an ever deeper zero, while the curve through them hardly changes.
+fn whole_span(lowest: F64, points: [Point]) -> Span {
+  Span { low: F64.ln(0.001), high: F64.ln(10.0 * (points[points.size - 1].stage - lowest)) }
+}
+
+fn Span.grid(self) -> List<F64> {
+  List.filled_by(grid_steps + 1, i => @low + (@high - @low) * F64(i) / F64(grid_steps))
+}
+
+fn span_around(grid: [F64], at: Int) -> Span {
+  Span { low: grid[max(at - 1, 0)], high: grid[min(at + 1, grid_steps)] }
+}
+
 // The error may have several minima, so each pass scans a grid, and the next scans around its best.
-// The answer is rounded to the millimeter.
-fn best_zero_flow(lowest: F64, points: [Point], squared_error: fn(F64) -> F64) -> F64 {
-  range = points[points.size - 1].stage - lowest
-  var low = F64.ln(0.001), high = F64.ln(10.0 * range)
+fn best_zero_flow(lowest: F64, whole: Span, squared_error: fn(F64) -> F64) -> F64 {
+  var span = whole
   for _ in 0..grid_passes {
-    log_depths = List.filled_by(grid_steps + 1, i => low + (high - low) * F64(i) / F64(grid_steps))
-    best = log_depths.find_min_by(log_depth => squared_error(lowest - log_depth.exp()))
+    grid = span.grid()
+    best = grid.find_min_by(log_depth => squared_error(lowest - log_depth.exp()))
       else panic("the grid isn't empty")
-    low = log_depths[max(best - 1, 0)]
-    high = log_depths[min(best + 1, grid_steps)]
+    span = span_around(grid, best)
   }
 
-  (lowest - ((low + high) / 2.0).exp()).round_to(3)
+  lowest - ((span.low + span.high) / 2.0).exp()
+}
+
+// Searches around each minimum of the first grid, which is too coarse to rank two that nearly tie.
+fn best_of_minima(lowest: F64, whole: Span, squared_error: fn(F64) -> F64) -> F64 {
+  grid = whole.grid()
+  errors = grid.map(log_depth => squared_error(lowest - log_depth.exp()))
+  var minima = List<F64>()
+  for i, error in errors {
+    if (i == 0 or error < errors[i - 1]) and (i == grid_steps or error <= errors[i + 1]) {
+      minima.push(best_zero_flow(lowest, span_around(grid, i), squared_error))
+    }
+  }
+
+  minima.min_by(squared_error) else panic("the grid's least error is a minimum")
 }
 
 // Rounds to six significant digits. Zero and infinity have no digits, and stay as they are.

@@ -115,10 +115,10 @@ type HeightMm = Int where 1 <= it <= 300
 type Gain = F64 where 1.01 <= it <= 20.0
 
 // The best exponent for one zero, and its error, straight from the rule.
-fn plain_fit(heights: [HeightMm], gains: [Gain], depth_mm: Int) -> (F64, F64) {
+fn plain_fit(heights: [HeightMm], gains: [Gain], depth_mm: F64) -> (F64, F64) {
   var xx = 0.0, xy = 0.0, yy = 0.0
   for i, height in heights {
-    x = (F64(depth_mm + height) / F64(depth_mm)).ln()
+    x = ((depth_mm + F64(height)) / depth_mm).ln()
     y = gains[i].ln()
     xx += x * x
     xy += x * y
@@ -128,7 +128,7 @@ fn plain_fit(heights: [HeightMm], gains: [Gain], depth_mm: Int) -> (F64, F64) {
   (xy / xx, yy - xy * xy / xx)
 }
 
-test "a segment's zero is within a millimeter of the best, by a scan of them all" (
+test "a segment's zero is rounded from one that no whole millimeter beats" (
   heights: [HeightMm; 4],
   gains: [Gain; 4],
 ) {
@@ -142,10 +142,21 @@ test "a segment's zero is within a millimeter of the best, by a scan of them all
   (zero_flow, exponent) = fit_through(2.2, 16.0, Gaugings.of(gauged).by_stage)
   depth_mm = 2200 - ((zero_flow * 1000.0).round().to_int() else panic("it's finite"))
   expect zero_flow == F64(2200 - depth_mm) / 1000.0 and 1 <= depth_mm <= 10 * highest
-  expect (exponent - plain_fit(heights, gains, depth_mm).0).abs() <= 5.01e-6
+  expect (exponent - plain_fit(heights, gains, F64(depth_mm)).0).abs() <= 5.01e-6
 
-  errors = List.filled_by(10 * highest, i => plain_fit(heights, gains, i + 1).1)
+  errors = List.filled_by(10 * highest, i => plain_fit(heights, gains, F64(i + 1)).1)
   least = errors.min_by(error => error) else panic("there are some")
-  nearby = errors[max(depth_mm - 2, 0)..min(depth_mm + 1, errors.size)]
-  expect nearby.any(error => error <= least + 1e-9)
+  unrounded = List
+    .filled_by(101, i => F64(depth_mm) + F64(i - 50) / 100.0)
+    .filter(depth => 1.0 <= depth <= F64(10 * highest))
+  expect unrounded.any(depth => plain_fit(heights, gains, depth).1 <= least + 1e-9)
+}
+
+// The best zero is 1.42 mm down, though 40 mm is better than either 1 mm or 2 mm.
+expect fit_above("2.201,42.891\n2.204,142.597\n2.203,18.491\n2.203,140.56\n").0 == 2.199
+
+test "the better of two minima that nearly tie is found" {
+  // The squared error is 2.884791 with the zero 1 mm down, and 2.884787 with it 37.8 mm down.
+  rows = "2.25,32\n2.5,46.17045456277\n2.201,46.17045456277\n2.498,307.1253485796\n"
+  expect fit_above(rows).0 == 2.162
 }
