@@ -1,7 +1,10 @@
 # Notes
 
 ## Open questions about the spec
-None.
+- With `--figures`, what should a row just above the highest gauging show, if the nearest value would
+  make the table fall? After a measured 24.127, an extrapolated 24.330 is 24.000 to two figures, which
+  breaks rule 3. For now such a row is rounded up, to 25.000. It could instead repeat 24.127, which is
+  closer, but shows more figures than were asked for.
 
 ## Rules that must always hold
 1. At or below the highest gauging, every discharge in the table is the fitted rating's.
@@ -16,6 +19,8 @@ None.
 9. Every row of my gaugings is counted, or they're refused.
 10. At every break, the segment above starts from exactly the discharge of the one below, before
     rounding, so the rating has no step.
+11. Measured rows are exactly as they are without `--figures`.
+12. `--figures` never moves a discharge by as much as one unit in its Nth significant figure.
 
 ## Other rules
 - The command fits one power law to the gaugings, or one to each segment if there are breaks, unless
@@ -31,6 +36,11 @@ None.
   the flood stage.
 - The flood stage may be below the highest gauging, but not below the lowest.
 - Discharges are rounded to 0.001 m³/s. A stage that isn't a whole number of millimeters is refused.
+- `--figures N` rounds each extrapolated row again, from its discharge to 0.001 m³/s, to the nearest
+  value with N significant figures. An exact half goes up, and so does a row whose nearest value is
+  below the last measured row's. It gives no warning, and the warnings go by the curve before it.
+- An N that isn't a whole number from 2 to 6 is a wrong command line. With `--figures`, each `write`
+  says so after its `join:` line, even if no row is extrapolated.
 - Gaugings are refused if any quoted cell, even in the header or an ignored column, runs over a line
   break, which may be a lone CR. The message names the line on which the first such cell begins.
 - Gaugings are refused if their highest stage has no gauging with flow, even under `--rating`.
@@ -77,7 +87,7 @@ None.
   or `/proc/self/fd`, even when they're redirected to a file, since that only adds to it. Any other
   link to such a file counts as the file.
 - A discharge above about 9 × 10^15 m³/s is refused as too large to write. That includes the model's
-  at the stages that are searched for a dip.
+  at the stages that are searched for a dip, and one that `--figures` rounds up past that limit.
 - A command that fails at a terminal can be typed again. From a pipe or a file, it ends the session.
 - In a command, `#` starts a comment.
 - The exit code is 2 for a wrong command line, and 1 for an input or a command that fails.
