@@ -2,7 +2,7 @@
 
 ## Open questions about the spec
 - With `--figures`, what should a row just above the highest gauging show, if the nearest value would
-  make the table fall? After a measured 24.127, an extrapolated 24.330 is 24.000 to two figures, which
+  make the table fall? After a measured 24.127, an extrapolated 24.331 is 24.000 to two figures, which
   breaks rule 3. For now such a row is rounded up, to 25.000. It could instead repeat 24.127, which is
   closer, but shows more figures than were asked for.
 

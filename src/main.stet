@@ -3,6 +3,7 @@ import cli
 import grants
 import io
 import system
+import ./figures { Figures }
 import ./gaugings { Gaugings }
 import ./hydraulics { Model, Slope }
 import ./output { Output }
@@ -31,6 +32,7 @@ data Options {
   flood: Stage,                           // the table's last stage, in meters
   out: cli.File,                          // where the write command saves the table
   step: Step = 10,                        // millimeters between rows
+  figures: Figures?,                      // round extrapolated rows to N significant figures (2-6)
   breaks: Breaks,                         // split the fitted rating at STAGE
   rating: (Positive, Finite, Positive)?,  // use Q = C (h - E)^B, and don't fit a rating
   segments: GivenSegments,                // add a segment above STAGE to --rating
@@ -45,6 +47,7 @@ Options is cli.Cli {
   flood as "--flood STAGE",
   out as "--out FILE",
   step as "--step MM",
+  figures as "--figures N",
   breaks as "--break STAGE",
   rating as "--rating C E B",
   segments as "--segment STAGE E B"
@@ -82,7 +85,15 @@ fn run(options: Options) {
   survey: Path = "{options.surveys.path()}/{options.section}"
   out = Output.new(options.out.path(), options.gaugings.path(), survey)
   is_rating_given = options.rating is not none
-  var session = Session { trial, is_rating_given, upper: options.upper, step: options.step, out }
+  var session = Session {
+    trial,
+    is_rating_given,
+    upper: options.upper,
+    step: options.step,
+    figures: options.figures,
+    out,
+  }
+
   session.run()
 }
 

@@ -1,6 +1,7 @@
 // Carries out commands from standard input while the model stays open.
 import io
 import ./commands { Command, Mistake }
+import ./figures { Figures }
 import ./output { Output }
 import ./stage_table { Step }
 import ./trial { Trial, UpperCount }
@@ -17,6 +18,7 @@ pub data Session {
   is_rating_given: Bool,
   upper: UpperCount,
   step: Step,
+  figures: Figures?,
   out: Output,
   table_state: TableState = :unwritten,
 }
@@ -96,13 +98,13 @@ fn Session.write(edit self) -> Text {
   // What's saved and what's reported come from one extension, which is made now.
   claim Trial.extend.calls.size <= 1
   claim before Output.save(_, text) {
-    any Trial.extend(_, step) returned extended {
-      step == old @step and text == extended.stage_table.to_csv()
+    any Trial.extend(_, step, figures) returned extended {
+      step == old @step and figures == old @figures and text == extended.stage_table.to_csv()
     }
   }
 
   claim before Trial.report(_, reported) {
-    any Trial.extend(_, _) returned extended { identical(reported, extended) }
+    any Trial.extend(_, _, _) returned extended { identical(reported, extended) }
   }
 
   // It only reports a table that has been saved.
@@ -110,7 +112,7 @@ fn Session.write(edit self) -> Text {
     Output.save returned _ and any Trial.report(_, _) returned report { result.ends_with(report) }
   }
 
-  extended = @trial.extend(@step)
+  extended = @trial.extend(@step, @figures)
   peak = @trial.peak_below_join()
   @out.save(extended.stage_table.to_csv())
   @table_state = :current

@@ -1,6 +1,7 @@
 // The table that's written, with a row for each step of stage.
 import csv
 import ./curve { Curve }
+import ./figures { Figures, round_to_figures }
 import ./rating { Rating, is_break }
 import ./units { Discharge, Meters, Stage }
 
@@ -32,35 +33,60 @@ pub spec fn has_stage(rows: [Row], stage: Stage) -> Bool {
   any row in rows { row.stage == stage }
 }
 
-pub fn StageTable.new(curve: Curve, flood: Stage, step: Step) -> StageTable {
+// The row has the curve's discharge, unless it's above the joining stage and is to be rounded.
+pub spec fn shows(row: Row, curve: Curve, figures: Figures?) -> Bool {
+  curve.covers(row.stage)
+    and if row.stage <= curve.join or figures is none { row.discharge == curve.at(row.stage) }
+}
+
+// With `figures`, the extrapolated rows are rounded to that many.
+pub fn StageTable.new(
+  curve: Curve,
+  flood: Stage,
+  step: Step,
+  figures: Figures? = none,
+) -> StageTable {
   require curve.covers(flood)
   proved require curve.covers(flood)
   claim never panics
+  claim if figures is none { succeeds }
 
   // It has every row that's due, and no other.
-  claim every stage: Stage {
-    if is_due(stage, curve.rating, curve.lowest, curve.join, flood, step) {
-      has_stage(result.rows, stage)
+  claim if succeeds {
+    every stage: Stage {
+      if is_due(stage, curve.rating, curve.lowest, curve.join, flood, step) {
+        has_stage(result.rows, stage)
+      }
     }
   }
 
-  claim every row in result.rows {
-    is_due(row.stage, curve.rating, curve.lowest, curve.join, flood, step)
+  claim if succeeds {
+    every row in result.rows {
+      is_due(row.stage, curve.rating, curve.lowest, curve.join, flood, step)
+    }
   }
 
-  claim result.rows.size > 0 and result.rows[0].stage == curve.lowest
-  claim result.rows[result.rows.size - 1].stage == flood
-  claim if curve.join <= flood {
+  claim if succeeds {
+    result.rows.size > 0 and result.rows[0].stage == curve.lowest
+  }
+
+  claim if succeeds { result.rows[result.rows.size - 1].stage == flood }
+  claim if succeeds and curve.join <= flood {
     any row in result.rows { row.stage == curve.join }
   }
 
-  claim every row in result.rows {
-    curve.covers(row.stage) and row.discharge == curve.at(row.stage)
+  claim if succeeds {
+    every row in result.rows { shows(row, curve, figures) }
   }
 
-  claim every row in result.rows { (row.source == :measured) == (row.stage <= curve.join) }
-  claim every row in result.rows {
-    if row.stage <= curve.join { curve.rating.discharge(row.stage) == row.discharge }
+  claim if succeeds {
+    every row in result.rows { (row.source == :measured) == (row.stage <= curve.join) }
+  }
+
+  claim if succeeds {
+    every row in result.rows {
+      if row.stage <= curve.join { curve.rating.discharge(row.stage) == row.discharge }
+    }
   }
 
   var rows = List<Row>()
@@ -82,7 +108,13 @@ pub fn StageTable.new(curve: Curve, flood: Stage, step: Step) -> StageTable {
     is_landmark = stage == curve.lowest or stage == curve.join or stage == flood
     if millimeters % step == 0 or is_landmark or curve.rating.has_break(stage) {
       source: Source = if stage <= curve.join { :measured } else { :extrapolated }
-      rows.push(Row { stage, discharge: curve.at(stage), source })
+      var discharge = curve.at(stage)
+      if source is :extrapolated and figures is some(count) {
+        // The last measured row isn't rounded, and the table mustn't fall from it.
+        discharge = round_to_figures(discharge, count, at_least: curve.extension[0])
+      }
+
+      rows.push(Row { stage, discharge, source })
     }
   }
 

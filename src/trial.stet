@@ -1,10 +1,11 @@
 // A station's gaugings and rating, with the open model that's being matched to them.
 import ./curve { Curve, is_in_range, is_sound }
 import ./departures { Departure, listing }
+import ./figures { Figures }
 import ./gaugings { Gaugings }
 import ./hydraulics { Hydraulics, Model }
 import ./rating { Breaks, Rating }
-import ./stage_table { StageTable, Step, has_stage, is_due }
+import ./stage_table { StageTable, Step, has_stage, is_due, shows }
 import ./units { Discharge, Meters, Stage, TooLarge, rounded_discharge }
 
 pub type UpperCount = Int where it >= 1, "there has to be at least one upper gauging"
@@ -158,10 +159,11 @@ pub fn Trial.refit(edit self, breaks: Breaks) -> Text {
 // A table and the gaugings' departures, which both come from the one curve.
 pub type Extended {
   pub readonly curve: Curve,
+  pub readonly figures: Figures?,
   pub readonly stage_table: StageTable,
   pub readonly departures: List<Departure>,
 }
-  claim every row in @stage_table.rows { is_on(@curve, row.stage, row.discharge) }
+  claim every row in @stage_table.rows { shows(row, @curve, @figures) }
   claim every departure in @departures {
     is_on(@curve, departure.gauging.stage, departure.expected)
   }
@@ -178,13 +180,15 @@ spec fn is_on(curve: Curve, stage: Stage, discharge: Discharge) -> Bool {
 }
 
 // Extends the rating to the flood stage with the model as it stands.
-pub fn Trial.extend(self, step: Step) -> Extended {
+pub fn Trial.extend(self, step: Step, figures: Figures? = none) -> Extended {
   // Valid inputs always give a table.
   claim if is_sound(@rating, @gaugings.lowest(), @gaugings.highest()) and answers_are_in_range() {
     succeeds
   }
 
-  claim if succeeds { result.stage_table.rows.last()?.stage == @flood }
+  claim if succeeds {
+    result.stage_table.rows.last()?.stage == @flood and result.figures == figures
+  }
 
   // The table has every row that's due, and no other.
   claim if succeeds {
@@ -201,7 +205,8 @@ pub fn Trial.extend(self, step: Step) -> Extended {
         row.source == :measured and @rating.discharge(row.stage) == row.discharge
       } else {
         row.source == :extrapolated
-          and result.curve.extension.get((row.stage - @gaugings.highest()).units) == row.discharge
+          and result.curve.extension.get((row.stage - @gaugings.highest()).units) is some(exact)
+          and if figures is none { row.discharge == exact }
       }
     }
   }
@@ -229,7 +234,9 @@ pub fn Trial.extend(self, step: Step) -> Extended {
       if row.source == :extrapolated {
         result.curve.modeled.get((row.stage - @gaugings.highest()).units) is some(at_row)
           and model_gave(row.stage, at_row)
-          and row.discharge >= result.curve.extension[0] + at_row - result.curve.modeled[0]
+          and if figures is none {
+            row.discharge >= result.curve.extension[0] + at_row - result.curve.modeled[0]
+          }
       }
     }
   }
@@ -250,10 +257,10 @@ pub fn Trial.extend(self, step: Step) -> Extended {
   join = @gaugings.highest()
   stages = each_millimeter(join, max(@flood, join))
   curve = Curve.new(@rating, @gaugings, @modeled(stages))
-  stage_table = StageTable.new(curve, @flood, step)
+  stage_table = StageTable.new(curve, @flood, step, figures)
   departures =
     @gaugings.by_stage.map(gauging => Departure { gauging, expected: curve.at(gauging.stage) })
-  Extended { curve, stage_table, departures }
+  Extended { curve, figures, stage_table, departures }
 }
 
 // The extension is shifted from the model's discharge at the join, so it's all raised if that's in
@@ -297,7 +304,8 @@ fn each_millimeter(from: Stage, to: Stage) -> List<Stage> {
   List<Stage>.filled_by((to - from).units + 1, i => from + Meters.units(i))
 }
 
-// Says how the model was joined on, and lists every gauging's departure from the final curve.
+// Says how the model was joined on and how the table was rounded, and lists every gauging's
+// departure from the final curve.
 pub fn Trial.report(self, extended: Extended) -> Text {
   claim listing.calls.size == 1
   claim any listing(listed, _) returned text {
@@ -306,5 +314,10 @@ pub fn Trial.report(self, extended: Extended) -> Text {
 
   curve = extended.curve
   joining = "join: at {curve.join} m the model's {curve.modeled[0]} is shifted to the rating's {curve.extension[0]}\n"
-  @settings() + joining + listing(extended.departures, "curve")
+  rounding = match extended.figures {
+    some(count) => "extrapolated rows are rounded to {count} significant figures\n"
+    none => ""
+  }
+
+  @settings() + joining + rounding + listing(extended.departures, "curve")
 }

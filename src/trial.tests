@@ -72,6 +72,35 @@ test "the written table matches a plain reading of the rules" (
   }
 }
 
+test "rounding leaves measured rows alone, and moves others as little as it can without a fall" (
+  survey: Survey,
+  slope: Slope,
+  gauged: [GaugedMm; 2],
+  figures: Figures,
+) {
+  gaugings = Gaugings.of(gauged.map(mm => Gauging { stage: Meters.units(mm), discharge: 1.0 }))
+  trial = Trial.new(open_survey(survey, slope), gaugings, square, 5)
+  step = each(1, 250)
+  plain = read_back(trial.extend(step).stage_table)
+  rounded = read_back(trial.extend(step, figures).stage_table)
+  expect rounded.size == plain.size and rounded.map(row => row.discharge).is_sorted()
+
+  last_measured = plain.last_where(row => row.source == "measured") else panic("the first is")
+  for i, row in rounded {
+    expect Printed { ..row, discharge: plain[i].discharge } == plain[i]
+    moved = row.discharge - plain[i].discharge
+    if row.source == "measured" {
+      expect moved == 0
+      continue
+    }
+
+    unit = Int.pow(10, max("{plain[i].discharge}".size - figures, 0))
+    expect row.discharge % unit == 0 and moved.abs() < unit
+    expect 2 * moved > -unit
+    if 2 * moved > unit { expect row.discharge - unit < last_measured.discharge }
+  }
+}
+
 test "a flood can reach the very top of a survey" {
   gaugings = Gaugings.of([Gauging { stage: 1, discharge: 10.0 }])
   trial = Trial.new(open_survey(:uneven, 0.001), gaugings, square, 5.2)
