@@ -1,7 +1,7 @@
 // The table that's written, with a row for each step of stage.
 import csv
 import ./curve { Curve }
-import ./figures { Figures, round_to_figures }
+import ./figures { Figures, is_nearest, is_within_a_unit, round_to_figures }
 import ./rating { Rating, is_break }
 import ./units { Discharge, Meters, Stage }
 
@@ -33,10 +33,16 @@ pub spec fn has_stage(rows: [Row], stage: Stage) -> Bool {
   any row in rows { row.stage == stage }
 }
 
-// The row has the curve's discharge, unless it's above the joining stage and is to be rounded.
+// The row has the curve's discharge. Above the joining stage that's rounded to any `figures`,
+// though never to less than the discharge at the join.
 pub spec fn shows(row: Row, curve: Curve, figures: Figures?) -> Bool {
   curve.covers(row.stage)
-    and if row.stage <= curve.join or figures is none { row.discharge == curve.at(row.stage) }
+    and if row.stage > curve.join and figures is some(count) {
+      is_nearest(row.discharge, curve.at(row.stage), count, curve.extension[0])
+        and is_within_a_unit(row.discharge, curve.at(row.stage), count)
+    } else {
+      row.discharge == curve.at(row.stage)
+    }
 }
 
 // With `figures`, the extrapolated rows are rounded to that many.
@@ -49,7 +55,10 @@ pub fn StageTable.new(
   require curve.covers(flood)
   proved require curve.covers(flood)
   claim never panics
-  claim if figures is none { succeeds }
+  claim if figures is none
+      or every discharge in curve.extension { discharge <= 4_000_000_000_000_000 } {
+    succeeds
+  }
 
   // It has every row that's due, and no other.
   claim if succeeds {

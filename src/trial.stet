@@ -1,7 +1,7 @@
 // A station's gaugings and rating, with the open model that's being matched to them.
 import ./curve { Curve, is_in_range, is_sound }
 import ./departures { Departure, listing }
-import ./figures { Figures }
+import ./figures { Figures, is_nearest, is_within_a_unit }
 import ./gaugings { Gaugings }
 import ./hydraulics { Hydraulics, Model }
 import ./rating { Breaks, Rating }
@@ -206,7 +206,12 @@ pub fn Trial.extend(self, step: Step, figures: Figures? = none) -> Extended {
       } else {
         row.source == :extrapolated
           and result.curve.extension.get((row.stage - @gaugings.highest()).units) is some(exact)
-          and if figures is none { row.discharge == exact }
+          and if figures is some(count) {
+            is_nearest(row.discharge, exact, count, result.curve.extension[0])
+              and is_within_a_unit(row.discharge, exact, count)
+          } else {
+            row.discharge == exact
+          }
       }
     }
   }
@@ -227,16 +232,15 @@ pub fn Trial.extend(self, step: Step, figures: Figures? = none) -> Extended {
     }
   }
 
-  // A flood is never understated: a row has at least the rating's discharge at the join, and all
-  // that the model gains from there to the row's own stage.
+  // A flood is never understated: before `figures` rounds it, a row has at least the rating's
+  // discharge at the join, and all that the model gains from there to the row's own stage.
   claim if succeeds {
     every row in result.stage_table.rows {
       if row.source == :extrapolated {
         result.curve.modeled.get((row.stage - @gaugings.highest()).units) is some(at_row)
           and model_gave(row.stage, at_row)
-          and if figures is none {
-            row.discharge >= result.curve.extension[0] + at_row - result.curve.modeled[0]
-          }
+          and result.curve.at(row.stage)
+            >= result.curve.extension[0] + at_row - result.curve.modeled[0]
       }
     }
   }
