@@ -54,10 +54,7 @@ proof fn neighbors(liters: Int, figures: Figures) {
   claim every other in below + 1..below + unit { not has_figures(other, figures) }
   claim below >= min(liters, Int.power(10, figures))
 
-  if liters >= Int.power(10, figures) {
-    neighbors(liters / 10, figures)
-    prove liters % unit == 10 * ((liters / 10) % figure_unit(liters / 10, figures)) + liters % 10
-  }
+  if liters >= Int.power(10, figures) { neighbors(liters / 10, figures) }
 }
 
 // One unit in the last of a discharge's significant figures. It's never less than 0.001, since a
