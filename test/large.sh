@@ -27,7 +27,18 @@ awk -F, 'NR > 1 {
 test "$(wc -l < table.csv)" -eq 40001
 test "$(sed -n '/curve  departure/,$p' out | wc -l)" -eq 10002
 
-# The same with 99 breaks, none of them on a step, and then again from the numbers that were printed.
+# With two figures, each row is as it was or within a unit in its second figure, and none falls.
+echo write | "$PROGRAM" --gaugings gaugings.csv --surveys surveys --section wide.csv \
+  --slope 0.0002 --flood 40 --step 1 --figures 2 --out rounded.csv > rounded
+paste -d, table.csv rounded.csv | awk -F, 'NR > 1 {
+  if ($1 != $4 || $3 != $6 || $5 < below) exit 1
+  below = $5
+  unit = 10 ^ (length($2) - 6)
+  if ($3 == "measured" ? $5 != $2 : ($5 % unit != 0 || $5 - $2 >= unit || $2 - $5 > unit / 2)) exit 1
+}'
+sed '/^extrapolated rows are rounded/d; s/rounded.csv/table.csv/' rounded | cmp out -
+
+# The same station with 99 breaks, none of them on a step, and then again from the numbers that were printed.
 split_table() {
   "$PROGRAM" --gaugings gaugings.csv --surveys surveys --section wide.csv \
     --slope 0.0002 --flood 12 --step 100 "$@"
