@@ -38,6 +38,17 @@ Around the highest gauging, the example's table has these rows:
     3.260,117.515,measured
     3.500,136.081,extrapolated
 
+## Rounding the extrapolated rows
+An extension is good to a few percent at best, so `--figures N` rounds each extrapolated discharge to N
+significant figures, from 2 to 6. It goes to the nearest, or up from an exact half, and is still written
+with three decimals. With `--figures 3`, the last row above becomes `3.500,136.000,extrapolated`.
+Neighboring rows may come out equal. Measured rows don't change, and nor does the report, apart from a
+line that says how the rows are rounded.
+
+**The table still never falls.** Just above the highest gauging, the nearest value can be below the last
+measured row, and then the row is rounded up instead. After a measured 24.127, two figures make 24.331
+into 25.000, and not 24.000. More figures make that rise smaller.
+
 ## Ratings with several segments
 One power law seldom suits a weir, a channel and a floodplain at once. Split the rating at stages
 called breaks, with `--break STAGE` for each, or try them in a session:
@@ -114,6 +125,11 @@ end the survey at it.
   read, gaugings are accepted just if there's flow at their highest stage.
 - The extension starts from exactly the rating's discharge. It then gains what the model has gained,
   or stays level where that would lower it, and no millimeter adds more than it does in the model.
+  Without `--figures`, each extrapolated row has just the extension's discharge.
+- With `--figures N`, each extrapolated row has the value with N significant figures that's nearest to
+  the extension's, of those that aren't below the last measured row, and the higher of two that tie.
+  It's less than one unit in the Nth figure from the extension's. The rows' stages and sources, and
+  the measured rows, are as they are without it.
 - The model's discharge that's used at a stage is what C answered for that stage, rounded, and that
   answer was finite and not negative. The same goes for the comparison with the upper gaugings.
 - Discharge never falls. Above the highest gauging that holds by construction. Below it, the rating
@@ -154,14 +170,15 @@ top are in range, or the program stops. The C model runs in a sandbox, where it 
 survey folder and the system's own files.
 
 **Only tested:**
-- The fit, each segment's formula and the rounding of discharges. The proofs take these as they are.
+- The fit, each segment's formula and the rounding of discharges to 0.001 m³/s. The proofs take these
+  as they are.
 - That each segment is fitted to its own gaugings, that good breaks are accepted, the other refusals
   of breaks, and that the printed numbers repeat a table.
 - The C model: reading a survey, its bed and top, its hydraulics, and that it answers stages in order.
 - Reading the options, the gaugings and the commands, and passing each on to where it's used. That
   includes that every row of the gaugings is counted, or they're refused.
-- That the report and the comparison are printed, their differences, percentages and layout, and the
-  warnings.
+- That the report and the comparison are printed, their differences, percentages and layout, the line
+  on `--figures`, and the warnings.
 - Finding whether the output has data to lose, is an earlier table, or is the gaugings' file after a move.
 - That the text reaches the file, whole or not at all.
 - The examples above, which test/readme.sh runs as they're written.

@@ -27,6 +27,11 @@ grep -q ',extrapolated$' shown
 sed 1d example/gaugings.csv | cut -d, -f2 > gauged
 awk 'is_listing && $1 != "mean" { print $1 } $3 == "curve" { is_listing = 1 }' report | diff gauged -
 
+# With --figures, the table has the row that README.md gives.
+sed 's/<<END/--figures 3 <<END/' example.sh | sh -e > report
+grep -qF "With \`--figures 3\`, the last row above becomes \`$(grep '^3.500,' table.csv)\`" \
+  "$project/README.md"
+
 # The session with breaks prints what README.md shows, and the same figures for each try.
 readme_block 'out\/extend-rating --gaugings example\/weir' > breaks.sh
 sh -e breaks.sh > report 2> warnings
