@@ -116,24 +116,24 @@ end the survey at it.
 
 ## What's proved
 **The table,** whatever the gaugings, the rating and the C model's answers are:
-- It has a row at the lowest gauging, at the highest, at the flood stage, and at each break and each
-  multiple of the step between, but none above the flood stage and no others. Stage rises strictly, in
-  whole millimeters.
+- Stage rises strictly, in whole millimeters, from the lowest gauging to the flood stage. Within that
+  range there's a row at each end, at the highest gauging, at each break and at each multiple of the
+  step, and nowhere else.
 - At or below the highest gauging, each row has the rating's discharge and is marked as measured. All
   other rows are marked as extrapolated.
-- A row is marked as measured only if some gauging with flow is at least as high. Once their rows are
-  read, gaugings are accepted just if there's flow at their highest stage.
-- The extension starts from exactly the rating's discharge. It then gains what the model has gained,
-  or stays level where that would lower it, and no millimeter adds more than it does in the model.
-  Without `--figures`, each extrapolated row has just the extension's discharge.
-- With `--figures N`, each extrapolated row has the value with N significant figures that's nearest to
-  the extension's, of those that aren't below the last measured row, and the higher of two that tie.
-  It's less than one unit in the Nth figure from the extension's. The rows' stages and sources, and
-  the measured rows, are as they are without it.
-- The model's discharge that's used at a stage is what C answered for that stage, rounded, and that
-  answer was finite and not negative. The same goes for the comparison with the upper gaugings.
-- Discharge never falls. Above the highest gauging that holds by construction. Below it, the rating
-  is checked at every millimeter on each `write`, across breaks too, and refused if it falls.
+- A row is marked as measured only if some gauging with flow is at least as high. Gaugings that can
+  be read are accepted if there's flow at their highest stage, and refused if not.
+- The extrapolated rows follow the extension, which starts from exactly the rating's discharge at the
+  highest gauging. It then gains what the model has gained, or stays level where that would lower it.
+  No millimeter adds more than it does in the model.
+- `--figures N` changes only the discharges of extrapolated rows. Each becomes the nearest value with N
+  significant figures that isn't below the last measured row, and a tie goes up. It moves by less than
+  one unit in its Nth figure. That can put a step in the table where the extension has none: with two
+  figures, 110.000 can follow a measured 100.298.
+- Each of the model's discharges, here and in the comparison with the upper gaugings, is what C answered
+  for that stage, rounded. That answer was finite and not negative.
+- Discharge never falls. Up to the highest gauging, that's because each `write` checks the rating at
+  every millimeter, across breaks too, and refuses it if it falls.
 
 **A rating with breaks,** whenever one is made:
 - It has just the breaks that were asked for, in rising order, and all are below the highest gauging.
@@ -144,26 +144,29 @@ end the survey at it.
 - Only `breaks` changes the rating, and not if it fails or the rating was given. Fitting again doesn't
   touch the model, and lists each gauging once, against the rating that's kept.
 
-**Valid inputs give a table,** though saving it can still fail. Once they're read and there's a rating:
-- They're accepted just if the highest gauging is above the survey's bed, neither it nor the flood is
-  above the survey's top, and the flood isn't below the lowest gauging.
+**Valid inputs give a table,** though `--out` can still be refused, or saving can fail. Once the inputs
+are read and there's a rating:
+- They're refused if the highest gauging isn't above the survey's bed, if it or the flood is above the
+  survey's top, which is the lower of its two ends, or if the flood is below the lowest gauging.
+  Otherwise they're accepted.
 - A table is then made, as long as C answers, the rating doesn't fall, and no discharge of the
   rating's or the model's is above 10^15 m³/s. That a river's rating meets this is only tested.
 
 **The report** on `write` lists each gauging that was read once, in order of stage. It's set against
 the same curve that the saved table has, so where a row has a gauging's stage, the two agree.
 
-**A join in a dip** is found just if the flood is above the highest gauging, and the model's rounded
-discharge there is below that at some millimeter from the lowest gauging up. The stage that's found has
-the greatest discharge, and is the lowest of any that tie. Printing the warning is only tested.
+**A dip at the highest gauging** is always found if the flood is above that gauging, and there are no
+false alarms. A dip means that the model's rounded discharge is greater at some lower millimeter, down to
+the lowest gauging. The stage that's found has the greatest discharge, and is the lowest of any that tie.
 
 **Saving:**
 - No command but `write` changes a file. What it passes on to be saved is the CSV header and one line
   for each row, with that row's stage, discharge and source.
-- No save starts until the output has been found not to be the gaugings' file or the survey's, and
-  either to have no data to lose or to be an earlier table. That's checked on every `write`. It
-  misses a file that's put there in the instant between check and save. Gaugings that look just like a
-  table pass for one if they're copied there, or moved there from another disk.
+- Every `write` first checks that the output isn't this run's gaugings or survey, and that it either has
+  no data to lose or is an earlier table. It misses a file that's put there between check and save.
+- That check doesn't protect a file that begins like a table, with the header `stage,discharge,source`
+  and then a row that ends in `,measured`. A table that you've edited is replaced, and so are gaugings in
+  that form, even a copy of this run's.
 
 **Checked at run time:** each discharge from C is finite and not negative, and the survey's bed and
 top are in range, or the program stops. The C model runs in a sandbox, where it can read only the
@@ -171,10 +174,11 @@ survey folder and the system's own files.
 
 **Only tested:**
 - The fit, each segment's formula and the rounding of discharges to 0.001 m³/s. The proofs take these
-  as they are.
+  as they are, so they don't say that the rating is the best fit.
 - That each segment is fitted to its own gaugings, that good breaks are accepted, the other refusals
   of breaks, and that the printed numbers repeat a table.
-- The C model: reading a survey, its bed and top, its hydraulics, and that it answers stages in order.
+- The C model: reading a survey, its bed and top, its hydraulics, that it uses the slope and roughness
+  that you set, and that it answers stages in order.
 - Reading the options, the gaugings and the commands, and passing each on to where it's used. That
   includes that every row of the gaugings is counted, or they're refused.
 - That the report and the comparison are printed, their differences, percentages and layout, the line
