@@ -68,3 +68,46 @@ files are as above, with example/gaugings.csv unless others are given.
 - A session at a terminal, with failing commands, the output replaced by another file, and two idle minutes.
 - The edges of `--figures`, `--flood`, `--step`, `--upper`, `--rating` and `--segment`.
 - 200,000 gaugings with two breaks took 2 s. A survey of 200,000 points with a 40 m flood took 24 s.
+
+## 2027-01-07, at 93e19c2
+A second look at the same code, where the review above didn't go. No new bug. The one above is still open.
+
+### For the owner to decide
+README.md or NOTES.md allows each of these, but each could hurt a user. All were seen, and none gave a
+warning. The options and files are as above, with example/gaugings.csv unless others are given.
+
+8. **A segment can leap just above its break, and the departures don't show it.** Add a second gauging of
+   the flood, `2026-02-18,3.300,117`, and give `--break 2.9 --step 1`. E lands on its limit, 1 mm below the
+   break, with a B of 0.03955. The table has 92.888 at 2.900 m, 95.470 at 2.901 m and 102.129 at 2.910 m,
+   which is 10% in a centimeter. At 3 m it has 111.489, against 98.881 with no break, and all are marked
+   as measured. Yet the root mean square improves, from 1.7% to 1.6%. Rule 10 of NOTES.md holds at the break
+   itself, but a reader would call this a step. Should an E on its limit be refused, or give a warning?
+9. **A vertical wall in a zone of its own has no friction, whatever its roughness.** The survey
+   `0,7,c,0.03`, `0,0`, `10,0`, `10,7` gives 196.637 m³/s at 6 m. The same ground and the same n in three
+   zones, `0,7,left,0.03`, `0,0,bed,0.03`, `10,0,right,0.03`, `10,7`, gives 269.478. `roughness left 10` and
+   `roughness right 10` are then accepted, and change nothing. Zones are the only way to give walls their
+   own n, so it's a natural thing to try. Should a zone with no width be refused?
+10. **A spreadsheet's error drops a survey point,** since a line that begins with `#` is a comment. In
+    bridge.csv, `#N/A` in place of the offset 122 took the discharge at 6 m from 559.842 to 532.755, with the
+    same comparison. `#REF!` in place of 90 lost the zone `right` too, and gave 660.962.
+11. **A dip at the highest gauging is missed if all the gaugings are in it,** since the search stops at the
+    lowest. Take testdata/surveys/bench.csv, `--slope 0.002 --flood 4` and the gaugings `3.02,67`, `3.06,68.5`
+    and `3.1,70`. That gives 179.715 at 4 m, against 161.328 with the bench in its own zone. Adding `2.9,63`
+    brings the warning. Should the search go down to the bed?
+12. **A survey on the wrong datum is accepted, as long as the highest gauging is wet.** With bridge.csv
+    raised by 3 m, seven of the eight gaugings have flow below the bed. The model's 0.062 is shifted to the
+    rating's 117.515, and 6 m gets 219.634 in place of 559.842. Only the comparison and the `join:` line show it.
+
+### What was tried
+- 20 odd surveys: blank rows, lone CRs, decimal commas, hexadecimal, NaN, -9999 for a missing point, no
+  width, and the same content twice. One with 50,000 zones took 10 s. The survey folder and its files were
+  reached by links, by `..`, and by a name with spaces and accents.
+- A flood exactly at the top of the survey, for 300 random tops.
+- A break at every 0.1 m through both example stations, and just below a gauging.
+- 26 odd `--out` paths: through missing folders and linked ones, with a trailing slash, dangling and looping
+  links, and the program's own descriptors. No input was changed.
+- Four sessions writing one table 200 times each, and 60 kills while writing. The table was always whole.
+- At a terminal: Ctrl-C, Ctrl-D inside a line, a hangup, a 35 s suspension, and the C model's process
+  killed, which stops the program without writing a table.
+- Commands with a byte-order mark, CR LF, lone CRs or no last newline, closed standard streams, and the
+  program piped into itself. After 60,000 commands, the first settings gave the first table again.
