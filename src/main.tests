@@ -1271,3 +1271,25 @@ test "--figures takes a whole number from 2 to 6, as the help says" with scenari
     expect run_command("--help").stdout.contains("--figures N ")
   })
 }
+
+const flume_csv = "stage,discharge\n1,9.3\n2,27.2\n3,48.6\n"
+
+// Expects a survey in testdata/damaged to be refused before anything is printed or saved.
+fn expect_damaged(name: Str, reason: Str) {
+  write_file("gaugings.csv", flume_csv)
+  arguments = split.replace("testdata/surveys", "testdata/damaged").replace("flume.csv", name)
+  for rating in ["", flume_rating] {
+    expect run_command("{arguments} --flood 5 {rating}", input: "write\n")
+      == refusal("testdata/damaged/{name}: {reason}")
+  }
+
+  expect read_file("table.csv") is none
+}
+
+test "a spreadsheet's error in place of an offset is refused" with scenarios {
+  with_tool(() => {
+    reason = "a spreadsheet's error is in place of an offset"
+    expect_damaged("lost_offset.csv", "{reason}, on line 5")
+    expect_damaged("not_available.csv", "{reason}, on line 6")
+  })
+}
