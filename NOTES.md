@@ -21,6 +21,7 @@
     rounding, so the rating has no step.
 11. Measured rows are exactly as they are without `--figures`.
 12. `--figures` never moves a discharge by as much as one unit in its Nth significant figure.
+13. A survey row whose offset is a spreadsheet's error is never skipped.
 
 ## Other rules
 - The command fits one power law to the gaugings, or one to each segment if there are breaks, unless
@@ -64,6 +65,9 @@
 - `breaks` replaces all of the breaks and fits again. It saves nothing, and keeps the slope and
   roughness. If it fails, the rating stays as it was. Under `--rating` it's refused, even with `none`.
 - A departure is the gauged discharge less the curve's, and its percentage is of the curve's.
+- A survey line is refused, even above the header, if its first cell, without the spaces around it, is
+  `#N/A`, or begins with `#`, has no space and ends in `!` or `?`. A tab counts as a space. The message
+  names the line.
 - The highest gauging has to be above the survey's bed, and no higher than either of its ends.
 - If the flood is above the highest gauging, each successful `write` warns when the model's rounded
   discharge there is below that at any millimeter from the lowest gauging up. It names the lowest stage

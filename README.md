@@ -105,8 +105,9 @@ Lengths are in meters, above the gauge's datum for stages and elevations. Discha
   a gauging with flow, so leave out a peak that nobody gauged.
 - **A survey** is CSV without quotes, with the header `offset,elevation,zone,roughness` and its points
   in order across the river. A point with a new zone name and a Manning's n starts that zone, which
-  runs to the start of the next. A line that begins with `#` is a comment. Give each floodplain a zone
-  of its own, as example/surveys/bridge.csv does.
+  runs to the start of the next. Give each floodplain a zone of its own, as example/surveys/bridge.csv
+  does. A line that begins with `#` is a comment, but it's refused if its first cell is a spreadsheet's
+  error: `#N/A`, or one with no space that ends in `!` or `?`, such as `#REF!`.
 
 **All surveyed ground below the water level carries flow,** even a hollow behind a bank or levee that
 hasn't been topped. That overstates the discharge, and there's no warning. To keep such ground out of

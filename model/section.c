@@ -49,6 +49,12 @@ static char *next_piece(char **rest, char separator) {
   return start + strspn(start, " \t");
 }
 
+// Such as #N/A, #REF! or #NAME?.
+static bool is_spreadsheet_error(const char *cell) {
+  if (strcmp(cell, "#N/A") == 0) return true;
+  return *cell == '#' && !strpbrk(cell, " \t") && strchr("!?", cell[strlen(cell) - 1]);
+}
+
 // Cells that are left off the end of a line are empty.
 static const char *split_cells(char *line, const char *cells[COLUMN_COUNT]) {
   for (int column = 0; column < COLUMN_COUNT; column++) cells[column] = line ? next_piece(&line, ',') : "";
@@ -117,10 +123,12 @@ static SectionError parse_survey(Section *section) {
   bool has_header = false;
   for (size_t line_number = 1; rest; line_number++) {
     char *line = next_piece(&rest, '\n');
-    if (*line == '\0' || *line == '#') continue;
+    if (*line == '\0') continue;
 
     const char *cells[COLUMN_COUNT];
     const char *reason = split_cells(line, cells);
+    if (is_spreadsheet_error(cells[OFFSET])) reason = "a spreadsheet's error is in place of an offset";
+    else if (*cells[OFFSET] == '#') continue;
     if (!reason) reason = has_header ? add_point(section, cells) : check_header(cells);
     if (reason) return (SectionError){reason, line_number};
     has_header = true;

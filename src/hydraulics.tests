@@ -24,6 +24,12 @@ test "a survey may have a byte-order mark, CR LF, spaces, and its zone on every 
   expect open_survey("spreadsheet.csv").zones() == [Zone { name: "main", roughness: 0.04 }]
 }
 
+test "a line that begins with # is a comment, unless its first cell is a spreadsheet's error" {
+  stages = [0.5, 6.0]
+  expect open_survey("commented.csv").discharges(stages)
+    == open_survey("flume.csv").discharges(stages)
+}
+
 table Damage      | message: Str {
   backward        | "offsets can't go backward, on line 4"
   bad_elevation   | "an elevation has to be a number within 10,000 m of the datum, on line 3"
