@@ -114,8 +114,42 @@ expect fit_above(each("3,16\n4,16\n", "3,12\n4,9\n", "3,9\n4,12\n")) fails FitEr
 type HeightMm = Int where 1 <= it <= 300
 type Gain = F64 where 1.01 <= it <= 20.0
 
-// The best exponent for one zero, and its error, straight from the rule.
-fn plain_fit(heights: [HeightMm], gains: [Gain], depth_mm: F64) -> (F64, F64) {
+// Narrows in on the depth with the least error, among those within `reach` millimeters of one.
+fn best_near(depth_mm: Int, reach: F64, deepest: Int, error: fn(F64) -> F64) -> F64 {
+  var low = max(F64(depth_mm) - reach, 1.0), high = min(F64(depth_mm) + reach, F64(deepest))
+  for _ in 0..70 {
+    third = (high - low) / 3.0
+    if error(low + third) < error(high - third) { high -= third } else { low += third }
+  }
+
+  low
+}
+
+// A slow, plain search, which looks around every whole millimeter that its neighbors don't beat.
+fn plain_best(deepest: Int, error: fn(F64) -> F64) -> F64 {
+  errors = List.filled_by(deepest, i => error(F64(i + 1)))
+  var depths = List<F64>()
+  for i, here in errors {
+    if here <= errors[max(i - 1, 0)] and here <= errors[min(i + 1, deepest - 1)] {
+      depths.push(best_near(i + 1, 1.0, deepest, error))
+    }
+  }
+
+  depths.min_by(error) else panic("some millimeter is best")
+}
+
+// Expects a zero to be in its range below `top_mm`, and rounded from one that no other there beats.
+// Returns its depth in millimeters, which is what `error` takes.
+fn expect_best_zero(zero_flow: F64, top_mm: Int, deepest: Int, error: fn(F64) -> F64) -> Int {
+  depth_mm = top_mm - ((zero_flow * 1000.0).round().to_int() else panic("it's finite"))
+  expect zero_flow == F64(top_mm - depth_mm) / 1000.0 and 1 <= depth_mm <= deepest
+  expect error(best_near(depth_mm, 0.5, deepest, error)) <= error(plain_best(deepest, error)) + 1e-9
+  depth_mm
+}
+
+// A segment's exponent for one zero, and its error, straight from the rule. The exponent is the
+// best one unless it's held.
+fn plain_fit(heights: [HeightMm], gains: [Gain], depth_mm: F64, held: F64? = none) -> (F64, F64) {
   var xx = 0.0, xy = 0.0, yy = 0.0
   for i, height in heights {
     x = ((depth_mm + F64(height)) / depth_mm).ln()
@@ -125,10 +159,11 @@ fn plain_fit(heights: [HeightMm], gains: [Gain], depth_mm: F64) -> (F64, F64) {
     yy += y * y
   }
 
-  (xy / xx, yy - xy * xy / xx)
+  exponent = held else (xy / xx)
+  (exponent, yy - 2.0 * exponent * xy + exponent * exponent * xx)
 }
 
-test "a segment's zero is rounded from one that no whole millimeter beats" (
+test "a segment has the best fit, or if that has a B below 0.5, the best with a B of 0.5" (
   heights: [HeightMm; 4],
   gains: [Gain; 4],
 ) {
@@ -139,17 +174,17 @@ test "a segment's zero is rounded from one that no whole millimeter beats" (
     discharge: 16.0 * gains[i],
   })
 
-  (zero_flow, exponent) = fit_through(2.2, 16.0, Gaugings.of(gauged).by_stage)
-  depth_mm = 2200 - ((zero_flow * 1000.0).round().to_int() else panic("it's finite"))
-  expect zero_flow == F64(2200 - depth_mm) / 1000.0 and 1 <= depth_mm <= 10 * highest
-  expect (exponent - plain_fit(heights, gains, F64(depth_mm)).0).abs() <= 5.01e-6
+  free_depth = plain_best(10 * highest, depth => plain_fit(heights, gains, depth).1).round()
+  held: F64? = if plain_fit(heights, gains, free_depth).0 < 0.499995 { 0.5 } else { none }
 
-  errors = List.filled_by(10 * highest, i => plain_fit(heights, gains, F64(i + 1)).1)
-  least = errors.min_by(error => error) else panic("there are some")
-  unrounded = List
-    .filled_by(101, i => F64(depth_mm) + F64(i - 50) / 100.0)
-    .filter(depth => 1.0 <= depth <= F64(10 * highest))
-  expect unrounded.any(depth => plain_fit(heights, gains, depth).1 <= least + 1e-9)
+  (zero_flow, exponent) = fit_through(2.2, 16.0, Gaugings.of(gauged).by_stage)
+  depth_mm = expect_best_zero(
+    zero_flow,
+    2200,
+    10 * highest,
+    depth => plain_fit(heights, gains, depth, held).1,
+  )
+  expect (exponent - plain_fit(heights, gains, F64(depth_mm), held).0).abs() <= 5.01e-6
 }
 
 // The best zero is 1.42 mm down, though 40 mm is better than either 1 mm or 2 mm.

@@ -105,6 +105,11 @@ pub fn Rating.fit(gaugings: Gaugings, breaks: Breaks) -> Rating {
     every stage in breaks { stage < gaugings.highest() }
   }
 
+  // No control has an exponent below an orifice's.
+  claim if succeeds {
+    every segment in result.higher { segment.shape.exponent >= 0.5 }
+  }
+
   rising = breaks.sorted()
   first = rising.first() else return Rating(PowerLaw.fit(gaugings.by_stage))
   refuse_high_break(rising, gaugings.highest())

@@ -130,6 +130,7 @@ pub fn Trial.refit(edit self, breaks: Breaks) -> Text {
   claim if fails { identical(@rating, old @rating) }
   claim if succeeds {
     @rating.higher.map(segment => segment.shape.above) == breaks.sorted()
+      and every segment in @rating.higher { segment.shape.exponent >= 0.5 }
   }
 
   claim identical(@gaugings, old @gaugings) and @flood == old @flood
