@@ -22,6 +22,7 @@
 11. Measured rows are exactly as they are without `--figures`.
 12. `--figures` never moves a discharge by as much as one unit in its Nth significant figure.
 13. A survey row whose offset is a spreadsheet's error is never skipped.
+14. No fitted segment above a break has a B below 0.5.
 
 ## Other rules
 - The command fits one power law to the gaugings, or one to each segment if there are breaks, unless
@@ -52,6 +53,9 @@
   below its lowest flow. A higher one's lies below its break, by 1 mm to ten times the height of its
   highest flow above the break. E is rounded to the millimeter, and B, for that E, to five places.
 - A segment is refused as not rising if the B of its best fit, once rounded, isn't above zero.
+- If a higher segment's B, once rounded, is above zero but below 0.5, it's held at 0.5, and E is fitted
+  again by the same least squares, over the same range. There's no warning. The lowest segment has no
+  such floor, and a `--segment` is used as given.
 - A higher segment's C is settled by the discharge at its break, and is only shown to six significant
   digits. Every other printed number is exactly the one that's used, so passing them to `--rating` and
   `--segment` repeats a table.

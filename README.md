@@ -86,6 +86,9 @@ the other numbers back, and note that `(h + 0.5)` means an E of -0.5:
 
     --rating 30.3915 0.435 2.07102 --segment 1.2 0.055 1.8381 --segment 3.6 2.402 1.14308
 
+No control has a B below an orifice's 0.5, so where a higher segment's fit would, B is held at 0.5 and
+E is fitted again. The lowest segment has no such floor, and a `--segment` is used as given.
+
 **Choosing breaks:**
 - Put a break where the control changes: where the weir drowns, or where water leaves the channel.
   The survey shows the second, which is 3.6 m in the example.
@@ -139,6 +142,7 @@ end the survey at it.
 **A rating with breaks,** whenever one is made:
 - It has just the breaks that were asked for, in rising order, and all are below the highest gauging.
   A rating that's given has each segment's own E and B.
+- No fitted segment above a break has a B below 0.5.
 - Each stage takes its discharge from its own segment, and a stage at a break from the one below.
 - A segment's starting discharge is exactly what the one below gives at the break, before rounding.
   That its formula gives that same number at the break is only tested.

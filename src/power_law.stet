@@ -44,20 +44,28 @@ pub fn PowerLaw.fit(by_stage: [Gauging]) -> PowerLaw {
   }
 }
 
+// No control has an exponent below an orifice's, and a smaller one can leap just above its break.
+const orifice_exponent = 0.5
+
 // Fits in the same way, but only among the laws that give `start` at the stage `from`, which is
 // below all of the gaugings. Returns the zero flow and the exponent, which then settle the
-// coefficient.
+// coefficient. An exponent that's too small is held at an orifice's, and the zero is fitted again.
 pub fn fit_through(from: Stage, start: Positive, by_stage: [Gauging]) -> (Finite, Positive) {
+  claim if succeeds { result.1 >= 0.5 }
+
   points = points_with_flow(by_stage, min_stages: 2)
   anchor = Point { stage: F64(from), log_discharge: start.ln() }
-  best = best_of_minima(
-    anchor.stage,
-    whole_span(anchor.stage, points),
-    zero => regress_through(anchor, points, zero).squared_error,
-  )
+  span = whole_span(anchor.stage, points)
+  best =
+    best_of_minima(anchor.stage, span, zero => regress_through(anchor, points, zero).squared_error)
   zero_flow = best.round_to(3)
   line = regress_through(anchor, points, zero_flow)
-  (zero_flow, Positive.of(line.slope.round_to(5)) else fail FitError.not_rising)
+  exponent = Positive.of(line.slope.round_to(5)) else fail FitError.not_rising
+  if exponent >= orifice_exponent { return (zero_flow, exponent) }
+
+  held =
+    best_of_minima(anchor.stage, span, zero => orifice_through(anchor, points, zero).squared_error)
+  (held.round_to(3), orifice_exponent)
 }
 
 type Point { stage: F64, log_discharge: F64 }
@@ -87,9 +95,19 @@ fn regress_through(anchor: Point, points: [Point], zero_flow: F64) -> Line {
   best_line(points.map(point => point.logs(zero_flow)), through: anchor.logs(zero_flow))
 }
 
+fn orifice_through(anchor: Point, points: [Point], zero_flow: F64) -> Line {
+  pairs = points.map(point => point.logs(zero_flow))
+  line_with_slope(pairs, through: anchor.logs(zero_flow), slope: orifice_exponent)
+}
+
 fn best_line(pairs: [(F64, F64)], through: (F64, F64)) -> Line {
   (x0, y0) = through
   slope = pairs.sum(((x, y)) => (x - x0) * (y - y0)) / pairs.sum(((x, _)) => (x - x0).powi(2))
+  line_with_slope(pairs, through, slope)
+}
+
+fn line_with_slope(pairs: [(F64, F64)], through: (F64, F64), slope: F64) -> Line {
+  (x0, y0) = through
   intercept = y0 - slope * x0
   Line {
     intercept,

@@ -111,6 +111,26 @@ test "a segment's zero is below its start, by 1 mm to ten times its highest flow
 expect fit_above(each("3,20\n", "3,20\n3,21\n", "2.5,0\n3,20\n")) fails FitError.too_few_stages
 expect fit_above(each("3,16\n4,16\n", "3,12\n4,9\n", "3,9\n4,12\n")) fails FitError.not_rising
 
+// These gaugings follow a law whose zero is 2 m below the start.
+fn fit_exponent(exponent: F64) -> (Finite, Positive) {
+  fit_above("3.2,{16.0 * F64.pow(1.5, exponent)}\n4.2,{16.0 * F64.pow(2.0, exponent)}\n")
+}
+
+test "B is held at 0.5 just if, once rounded, it's above zero and below that" {
+  expect fit_exponent(0.50001) == (0.2, 0.50001)
+  expect fit_exponent(0.499996) == (0.2, 0.5)
+  expect fit_exponent(0.49) == (0.146, 0.5)
+
+  // So flat a segment takes the deepest zero that's allowed.
+  expect fit_exponent(0.00001) == (-17.8, 0.5)
+  expect fit_exponent(0.000004) fails FitError.not_rising
+}
+
+test "the lowest segment's B has no floor" {
+  expect fit_rows("1,1\n16,2\n81,3\n")
+    == PowerLaw { coefficient: 1.0, zero_flow: 0.0, exponent: 0.25 }
+}
+
 type HeightMm = Int where 1 <= it <= 300
 type Gain = F64 where 1.01 <= it <= 20.0
 

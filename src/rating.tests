@@ -32,6 +32,10 @@ test "a segment starts from a discharge that's too small to print" {
   expect rating.discharge(1) == 0 and rating.discharge(6) == 0.13
 }
 
+test "a segment that's given may have a B below 0.5" {
+  expect given(square, [Shape { above: 2.2, zero_flow: 2.1, exponent: 0.25 }]).discharge(3.7) == 32
+}
+
 test "a break has to be below the highest gauging" {
   expect Rating.given(square, [cube], gauged_to(2.201)) succeeds
   expect Rating.given(square, [cube], gauged_to(2.2)) fails BadBreak.not_below_highest(2.2, 2.2)
