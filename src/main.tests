@@ -1360,3 +1360,10 @@ test "a segment that would leap above its break has its B held at 0.5" with scen
     expect refitted.contains("\n2.900,92.888,measured\n2.910,93.618,measured\n")
   })
 }
+
+test "a wall in a zone of its own is refused, with the first such zone's line" with scenarios {
+  with_tool(() => {
+    expect_damaged("right_wall.csv", "the zone that starts here has no width, on line 4")
+    expect_damaged("both_walls.csv", "the zone that starts here has no width, on line 2")
+  })
+}
