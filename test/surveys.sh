@@ -55,3 +55,30 @@ for first in '' 'N/A' 'x' ' ' '!' '?' ','; do
     done
   done
 done
+
+# However a walled channel and its terrace are split into zones, the first zone with no width is
+# refused. If there's none, every zone's roughness counts. Each bit of $starts is for one point.
+for starts in $(seq 1 2 127); do
+  echo offset,elevation,zone,roughness > surveys/site.csv
+  line=1 zones='' bad_line=''
+  for point in 0,7 0,3 0,0 10,0 10.0,3 10.5,3 10.5,7; do
+    line=$((line + 1)) offset=${point%,*}
+    offset=${offset%.0}
+    if [ $((starts >> (line - 2) & 1)) = 1 ]; then
+      if [ -n "$zones" ] && [ "$offset" = "$zone_offset" ]; then bad_line=${bad_line:-$zone_line}; fi
+      zones="$zones z$line" zone_offset=$offset zone_line=$line point=$point,z$line,0.03
+    fi
+    echo "$point" >> surveys/site.csv
+  done
+  if [ "$offset" = "$zone_offset" ]; then bad_line=${bad_line:-$zone_line}; fi
+
+  if [ -n "$bad_line" ]; then
+    expect_refusal "$bad_line" 'has no width'
+  else
+    smooth=$(site_table)
+    for zone in $zones; do
+      rough=$(site_table "roughness $zone 0.1")
+      [ "$rough" != "$smooth" ] || fail "the roughness of $zone changes nothing"
+    done
+  fi
+done
