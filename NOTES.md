@@ -72,6 +72,9 @@
 - A survey line is refused, even above the header, if its first cell, without the spaces around it, is
   `#N/A`, or begins with `#`, has no space and ends in `!` or `?`. A tab counts as a space. The message
   names the line.
+- A survey is refused if a zone starts and ends at the same offset, as one that starts at the last point
+  does. The message says that it has no width, and names the line on which the first such zone starts.
+  A zone of any other width is accepted.
 - The highest gauging has to be above the survey's bed, and no higher than either of its ends.
 - If the flood is above the highest gauging, each successful `write` warns when the model's rounded
   discharge there is below that at any millimeter from the lowest gauging up. It names the lowest stage

@@ -112,6 +112,10 @@ Lengths are in meters, above the gauge's datum for stages and elevations. Discha
   does. A line that begins with `#` is a comment, but it's refused if its first cell is a spreadsheet's
   error: `#N/A`, or one with no space that ends in `!` or `?`, such as `#REF!`.
 
+**A wall or a steep bank slows only the water in its own zone, so it belongs in the channel's.** A zone
+that starts and ends at the same offset is refused, since it has no width. One that's merely narrow is
+accepted with no warning, though its bank then has almost no friction, which overstates the discharge.
+
 **All surveyed ground below the water level carries flow,** even a hollow behind a bank or levee that
 hasn't been topped. That overstates the discharge, and there's no warning. To keep such ground out of
 the flow, raise its points in the survey to the elevation of the crest, and start a new zone at the

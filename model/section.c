@@ -92,6 +92,8 @@ static const char *enter_zone(Section *section, const char *name, const char *ro
   return known->roughness == roughness ? NULL : "this zone already has another roughness";
 }
 
+static double last_offset(const Section *section) { return section->points[section->point_count - 1].offset; }
+
 // The ranges allow for map coordinates and any datum on Earth, and keep every discharge finite.
 static const char *add_point(Section *section, const char *cells[COLUMN_COUNT]) {
   SectionPoint point;
@@ -99,9 +101,7 @@ static const char *add_point(Section *section, const char *cells[COLUMN_COUNT]) 
   if (!parse_number(cells[ELEVATION], -1e4, 1e4, &point.elevation)) {
     return "an elevation has to be a number within 10,000 m of the datum";
   }
-  if (section->point_count > 0 && point.offset < section->points[section->point_count - 1].offset) {
-    return "offsets can't go backward";
-  }
+  if (section->point_count > 0 && point.offset < last_offset(section)) return "offsets can't go backward";
 
   const char *reason = enter_zone(section, cells[ZONE], cells[ROUGHNESS]);
   if (reason) return reason;
@@ -120,6 +120,10 @@ static SectionError parse_survey(Section *section) {
   char *rest = section->text;
   if (strncmp(rest, byte_order_mark, strlen(byte_order_mark)) == 0) rest += strlen(byte_order_mark);
 
+  // A zone with no width holds no water, so its ground would slow none.
+  SectionError no_width = {"the zone that starts here has no width", 0};
+  double zone_start = 0;
+
   bool has_header = false;
   for (size_t line_number = 1; rest; line_number++) {
     char *line = next_piece(&rest, '\n');
@@ -129,15 +133,21 @@ static SectionError parse_survey(Section *section) {
     const char *reason = split_cells(line, cells);
     if (is_spreadsheet_error(cells[OFFSET])) reason = "a spreadsheet's error is in place of an offset";
     else if (*cells[OFFSET] == '#') continue;
+
+    size_t earlier_zones = section->zone_count;
     if (!reason) reason = has_header ? add_point(section, cells) : check_header(cells);
     if (reason) return (SectionError){reason, line_number};
     has_header = true;
+
+    if (section->zone_count > earlier_zones) {
+      if (earlier_zones > 0 && last_offset(section) == zone_start) return no_width;
+      zone_start = last_offset(section);
+      no_width.line = line_number;
+    }
   }
 
   if (section->point_count < 3) return (SectionError){"a survey needs at least three points", 0};
-  if (section->points[section->point_count - 2].zone != section->zone_count - 1) {
-    return (SectionError){"a zone can't start at the last point", 0};
-  }
+  if (last_offset(section) == zone_start) return no_width;
   return (SectionError){NULL, 0};
 }
 

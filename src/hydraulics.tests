@@ -35,7 +35,7 @@ table Damage      | message: Str {
   bad_elevation   | "an elevation has to be a number within 10,000 m of the datum, on line 3"
   bad_name        | "a zone needs a name of letters, digits, - and _, on line 2"
   bad_offset      | "an offset has to be a number within 10,000 km, on line 3"
-  empty_zone      | "a zone can't start at the last point"
+  empty_zone      | "the zone that starts here has no width, on line 4"
   extra_cell      | "there are more than four cells, on line 2"
   far_left        | "an offset has to be a number within 10,000 km, on line 2"
   far_right       | "an offset has to be a number within 10,000 km, on line 4"
@@ -85,6 +85,10 @@ test "a hollow behind a bank carries flow, unless it's raised to the crest as RE
   expect open_survey("levee.csv").gives(2.5, channel + manning(60.0, 43.0, 0.06))
   expect open_survey("compound.csv").gives(2.5, channel)
   expect open_survey("compound.csv").gives(3.0, manning(30.0, 16.0, 0.03))
+}
+
+test "a steep bank may have a zone of its own, but then slows only the water in that zone" {
+  expect open_survey("steep_bank.csv").gives(2.0, manning(20.0, 12.0, 0.03))
 }
 
 test "simple shapes match Manning's equation, worked by hand" {
