@@ -87,7 +87,9 @@ the other numbers back, and note that `(h + 0.5)` means an E of -0.5:
     --rating 30.3915 0.435 2.07102 --segment 1.2 0.055 1.8381 --segment 3.6 2.402 1.14308
 
 No control has a B below an orifice's 0.5, so where a higher segment's fit would, B is held at 0.5 and
-E is fitted again. The lowest segment has no such floor, and a `--segment` is used as given.
+E is fitted again. The lowest segment has no such floor, and a `--segment` is used as given. A held
+segment can climb above its gaugings if they're flat or its breaks are close. The next one then starts
+too high, and may be refused as not rising.
 
 **Choosing breaks:**
 - Put a break where the control changes: where the weir drowns, or where water leaves the channel.

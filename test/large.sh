@@ -38,13 +38,26 @@ paste -d, table.csv rounded.csv | awk -F, 'NR > 1 {
 }'
 sed '/^extrapolated rows are rounded/d; s/rounded.csv/table.csv/' rounded | cmp out -
 
-# The same station with 99 breaks, none of them on a step, and then again from the numbers that were printed.
 split_table() {
   "$PROGRAM" --gaugings gaugings.csv --surveys surveys --section wide.csv \
     --slope 0.0002 --flood 12 --step 100 "$@"
 }
 
-{ echo breaks $(seq -f %.3f 9.851 -0.1 0.05); echo write; } | split_table --out fitted.csv > out
+# 99 breaks, none of them on a step, are too close for these gaugings. Segments whose B is held at 0.5
+# climb above them, until one would have to fall.
+breaks=$(echo breaks $(seq -f %.3f 9.851 -0.1 0.05))
+code=0
+echo "$breaks" | split_table --out fitted.csv > out 2> err || code=$?
+test "$code" = 1
+echo 'extend-rating: line 1: no rising power law fits the segment above 3.951 m' | diff - err
+
+# Steeper gaugings take them all, with some held, and the numbers that are printed repeat the table.
+awk 'BEGIN {
+  print "stage,discharge"
+  for (i = 1; i <= 10000; i++) printf "%.3f,%.3f\n", i / 1000, 900 * exp(i / 1800) * (1 + sin(i) / 20)
+}' > gaugings.csv
+{ echo "$breaks"; echo write; } | split_table --out fitted.csv > out
+grep -q ')^0\.5$' out
 awk -F, 'NR > 1 { if ($2 < below) exit 1; below = $2 }' fitted.csv
 test "$(grep -c '51,.*,measured$' fitted.csv)" -eq 99
 
