@@ -1367,3 +1367,88 @@ test "a wall in a zone of its own is refused, with the first such zone's line" w
     expect_damaged("both_walls.csv", "the zone that starts here has no width, on line 2")
   })
 }
+
+// Q = 0.00008697 (h + 2.843)^7.73781 fits these almost as well as the best rating does.
+const near_tie_csv = "stage,discharge\n0.26,0.469\n0.29,0.713\n2.82,56.3\n3.08,82.4\n3.17,96\n"
+
+test "the rating is the better of two fits that nearly tie" with scenarios {
+  with_tool(() => {
+    write_file("gaugings.csv", near_tie_csv)
+    stdout = """
+      5 gaugings from 0.260 m to 3.170 m
+      rating: Q = 13.4442 (h - 0.128)^1.63913
+      model: slope 0.001, roughness channel 0.03
+      stage  gauged  modeled  departure  percent
+      0.260   0.469    1.079     -0.610    -56.5
+      0.290   0.713    1.290     -0.577    -44.7
+      2.820  56.300   44.035    +12.265    +27.9
+      3.080  82.400   49.908    +32.492    +65.1
+      3.170  96.000   51.977    +44.023    +84.7
+      mean +15.3%, root mean square 59.0%
+      stage,discharge,source
+      0.260,0.486,measured
+      1.000,10.741,measured
+      2.000,37.573,measured
+      3.000,75.781,measured
+      3.170,83.271,measured
+      4.000,103.095,extrapolated
+
+      wrote 6 rows to /dev/stdout
+      model: slope 0.001, roughness channel 0.03
+      join: at 3.170 m the model's 51.977 is shifted to the rating's 83.271
+      stage  gauged   curve  departure  percent
+      0.260   0.469   0.486     -0.017     -3.5
+      0.290   0.713   0.680     +0.033     +4.9
+      2.820  56.300  68.153    -11.853    -17.4
+      3.080  82.400  79.271     +3.129     +3.9
+      3.170  96.000  83.271    +12.729    +15.3
+      mean +0.6%, root mean square 10.8%
+
+      """
+    expect run_command("{printing} --flood 4 --step 1000", input: "write\n")
+      == CommandResult { stdout }
+  })
+}
+
+test "the segment below a break is the better of two fits that nearly tie" with scenarios {
+  with_tool(() => {
+    write_file("gaugings.csv", "{near_tie_csv}3.3,112\n3.5,140\n")
+    stdout = """
+      7 gaugings from 0.260 m to 3.500 m
+      rating: Q = 13.4442 (h - 0.128)^1.63913
+      above 3.170 m: Q = 199.628 (h - 2.996)^0.5
+      model: slope 0.001, roughness channel 0.03
+      stage   gauged  modeled  departure  percent
+      2.820   56.300   44.035    +12.265    +27.9
+      3.080   82.400   49.908    +32.492    +65.1
+      3.170   96.000   51.977    +44.023    +84.7
+      3.300  112.000   54.996    +57.004   +103.7
+      3.500  140.000   59.707    +80.293   +134.5
+      mean +83.2%, root mean square 90.6%
+      stage,discharge,source
+      0.260,0.486,measured
+      1.000,10.741,measured
+      2.000,37.573,measured
+      3.000,75.781,measured
+      3.170,83.271,measured
+      3.500,141.722,measured
+      4.000,153.816,extrapolated
+
+      wrote 7 rows to /dev/stdout
+      model: slope 0.001, roughness channel 0.03
+      join: at 3.500 m the model's 59.707 is shifted to the rating's 141.722
+      stage   gauged    curve  departure  percent
+      0.260    0.469    0.486     -0.017     -3.5
+      0.290    0.713    0.680     +0.033     +4.9
+      2.820   56.300   68.153    -11.853    -17.4
+      3.080   82.400   79.271     +3.129     +3.9
+      3.170   96.000   83.271    +12.729    +15.3
+      3.300  112.000  110.067     +1.933     +1.8
+      3.500  140.000  141.722     -1.722     -1.2
+      mean +0.5%, root mean square 9.2%
+
+      """
+    expect run_command("{printing} --flood 4 --step 1000 --break 3.17", input: "write\n")
+      == CommandResult { stdout }
+  })
+}
