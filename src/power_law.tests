@@ -215,3 +215,83 @@ test "the better of two minima that nearly tie is found" {
   rows = "2.25,32\n2.5,46.17045456277\n2.201,46.17045456277\n2.498,307.1253485796\n"
   expect fit_above(rows).0 == 2.162
 }
+
+// The lowest segment's best exponent for one zero, and its error, straight from the rule.
+fn plain_lowest_fit(by_stage: [Gauging], depth_mm: F64) -> (F64, F64) {
+  var sum_x = 0.0, sum_y = 0.0, xx = 0.0, xy = 0.0, yy = 0.0
+  for gauging in by_stage {
+    x = (1.0 + F64((gauging.stage - by_stage[0].stage).units) / depth_mm).ln()
+    y = gauging.discharge.ln()
+    sum_x += x
+    sum_y += y
+    xx += x * x
+    xy += x * y
+    yy += y * y
+  }
+
+  count = F64(by_stage.size)
+  exponent = (xy - sum_x * sum_y / count) / (xx - sum_x * sum_x / count)
+  (exponent, yy - sum_y * sum_y / count - exponent * (xy - sum_x * sum_y / count))
+}
+
+fn expect_least_squares(by_stage: [Gauging]) {
+  law = PowerLaw.fit(by_stage)
+  lowest = by_stage[0].stage.units
+  deepest = 10 * (by_stage[by_stage.size - 1].stage.units - lowest)
+  depth_mm =
+    expect_best_zero(law.zero_flow, lowest, deepest, depth => plain_lowest_fit(by_stage, depth).1)
+  expect (law.exponent - plain_lowest_fit(by_stage, F64(depth_mm)).0).abs() <= 5.01e-6
+}
+
+// A gauging, by how far it's above the one before, and how many times the flow it has.
+type Rise { height: HeightMm, gain: Gain }
+type Rises = List<Rise> where 2 <= it.size <= 6
+
+test "the lowest segment has the best fit" (rises: Rises) {
+  var gauged: List<Gauging> = [Gauging { stage: each(-1.25, 312.407), discharge: 0.5 }]
+  for rise in rises {
+    Gauging { stage, discharge } = gauged[gauged.size - 1]
+    gauged.push(Gauging {
+      stage: stage + Meters.units(rise.height),
+      discharge: discharge * rise.gain,
+    })
+  }
+
+  expect_least_squares(gauged)
+}
+
+type GapMm = Int where 5 <= it <= 30
+type LowGain = F64 where 1.3 <= it <= 1.8
+type FloodGain = F64 where 50.0 <= it <= 500.0
+
+// Two gaugings at low water favor a shallow zero, and a steep enough pair in a flood a deep one.
+type Sparse { low_gap: GapMm, low_gain: LowGain, flood_gap: GapMm, flood_gain: FloodGain }
+
+fn Sparse.gaugings(self, top_gain: F64) -> List<Gauging> {
+  [
+    Gauging { stage: 0.26, discharge: 1.0 },
+    Gauging { stage: Meters.units(260 + @low_gap), discharge: @low_gain },
+    Gauging { stage: 1.2, discharge: @flood_gain },
+    Gauging { stage: Meters.units(1200 + 5 * @flood_gap), discharge: @flood_gain * top_gain },
+  ]
+}
+
+fn Sparse.log_depth(self, top_gain: F64) -> F64 {
+  (0.26 - PowerLaw.fit(@gaugings(top_gain)).zero_flow).ln()
+}
+
+test "where the fit jumps from one zero to another, it's the best on both sides" (sparse: Sparse) {
+  var low = 1.0, high = 4.0
+  for _ in 0..20 {
+    middle = (low + high) / 2.0
+    at_middle = sparse.log_depth(middle)
+    if at_middle - sparse.log_depth(low) > sparse.log_depth(high) - at_middle {
+      high = middle
+    } else {
+      low = middle
+    }
+  }
+
+  expect_least_squares(sparse.gaugings(low))
+  expect_least_squares(sparse.gaugings(high))
+}
