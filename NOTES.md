@@ -22,7 +22,8 @@
 11. Measured rows are exactly as they are without `--figures`.
 12. `--figures` never moves a discharge by as much as one unit in its Nth significant figure.
 13. A survey row whose offset is a spreadsheet's error is never skipped.
-14. No fitted segment above a break has a B below 0.5.
+14. No fitted segment above a break has a B below 0.5. Apart from that floor and the rounding, every
+    segment's fit is the least-squares one within its range for E.
 
 ## Other rules
 - The command fits one power law to the gaugings, or one to each segment if there are breaks, unless

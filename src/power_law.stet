@@ -33,9 +33,7 @@ FitError is Shown {
 pub fn PowerLaw.fit(by_stage: [Gauging]) -> PowerLaw {
   points = points_with_flow(by_stage, min_stages: 3)
   lowest = points[0].stage
-  best =
-    best_zero_flow(lowest, whole_span(lowest, points), zero => regress(points, zero).squared_error)
-  zero_flow = best.round_to(3)
+  zero_flow = best_zero_flow(lowest, points, lowest_passes, zero => regress(points, zero))
   line = regress(points, zero_flow)
   PowerLaw {
     coefficient: Positive.of(six_digits(line.intercept.exp())) else fail FitError.not_rising,
@@ -55,17 +53,23 @@ pub fn fit_through(from: Stage, start: Positive, by_stage: [Gauging]) -> (Finite
 
   points = points_with_flow(by_stage, min_stages: 2)
   anchor = Point { stage: F64(from), log_discharge: start.ln() }
-  span = whole_span(anchor.stage, points)
-  best =
-    best_of_minima(anchor.stage, span, zero => regress_through(anchor, points, zero).squared_error)
-  zero_flow = best.round_to(3)
+  zero_flow = best_zero_flow(
+    anchor.stage,
+    points,
+    higher_passes,
+    zero => regress_through(anchor, points, zero),
+  )
   line = regress_through(anchor, points, zero_flow)
   exponent = Positive.of(line.slope.round_to(5)) else fail FitError.not_rising
   if exponent >= orifice_exponent { return (zero_flow, exponent) }
 
-  held =
-    best_of_minima(anchor.stage, span, zero => orifice_through(anchor, points, zero).squared_error)
-  (held.round_to(3), orifice_exponent)
+  held = best_zero_flow(
+    anchor.stage,
+    points,
+    higher_passes,
+    zero => orifice_through(anchor, points, zero),
+  )
+  (held, orifice_exponent)
 }
 
 type Point { stage: F64, log_discharge: F64 }
@@ -117,7 +121,11 @@ fn line_with_slope(pairs: [(F64, F64)], through: (F64, F64), slope: F64) -> Line
 }
 
 const grid_steps = 100
-const grid_passes = 4
+
+// How many finer grids follow the first. Changing either would move about one zero in a thousand
+// to the next millimeter, and so change a table that's already in use.
+const lowest_passes = 3
+const higher_passes = 4
 
 // The logarithms of two depths, between which to search for the zero flow.
 type Span { low: F64, high: F64 }
@@ -136,31 +144,34 @@ fn span_around(grid: [F64], at: Int) -> Span {
   Span { low: grid[max(at - 1, 0)], high: grid[min(at + 1, grid_steps)] }
 }
 
-// The error may have several minima, so each pass scans a grid, and the next scans around its best.
-fn best_zero_flow(lowest: F64, whole: Span, squared_error: fn(F64) -> F64) -> F64 {
-  var span = whole
-  for _ in 0..grid_passes {
+// Returns the zero whose line has the least error, rounded to the millimeter. It searches around
+// each minimum of the first grid, which is too coarse to rank two that nearly tie.
+fn best_zero_flow(lowest: F64, points: [Point], passes: Int, line: fn(F64) -> Line) -> F64 {
+  grid = whole_span(lowest, points).grid()
+  errors = grid.map(log_depth => line(lowest - log_depth.exp()).squared_error)
+  var minima = List<F64>()
+  for i, error in errors {
+    if (i == 0 or error < errors[i - 1]) and (i == grid_steps or error <= errors[i + 1]) {
+      minima.push(narrow(lowest, span_around(grid, i), passes, line))
+    }
+  }
+
+  best = minima.min_by(zero => line(zero).squared_error)
+    else panic("the grid's least error is a minimum")
+  best.round_to(3)
+}
+
+// Each pass scans a grid, and the next scans around its best.
+fn narrow(lowest: F64, around: Span, passes: Int, line: fn(F64) -> Line) -> F64 {
+  var span = around
+  for _ in 0..passes {
     grid = span.grid()
-    best = grid.find_min_by(log_depth => squared_error(lowest - log_depth.exp()))
+    best = grid.find_min_by(log_depth => line(lowest - log_depth.exp()).squared_error)
       else panic("the grid isn't empty")
     span = span_around(grid, best)
   }
 
   lowest - ((span.low + span.high) / 2.0).exp()
-}
-
-// Searches around each minimum of the first grid, which is too coarse to rank two that nearly tie.
-fn best_of_minima(lowest: F64, whole: Span, squared_error: fn(F64) -> F64) -> F64 {
-  grid = whole.grid()
-  errors = grid.map(log_depth => squared_error(lowest - log_depth.exp()))
-  var minima = List<F64>()
-  for i, error in errors {
-    if (i == 0 or error < errors[i - 1]) and (i == grid_steps or error <= errors[i + 1]) {
-      minima.push(best_zero_flow(lowest, span_around(grid, i), squared_error))
-    }
-  }
-
-  minima.min_by(squared_error) else panic("the grid's least error is a minimum")
 }
 
 // Rounds to six significant digits. Zero and infinity have no digits, and stay as they are.
