@@ -1452,3 +1452,27 @@ test "the segment below a break is the better of two fits that nearly tie" with 
       == CommandResult { stdout }
   })
 }
+
+fn extrapolated_refusal(line: Int) -> CommandResult {
+  refusal("gaugings.csv: a row that's marked as extrapolated isn't a gauging, on line {line}")
+}
+
+test "an earlier table's extrapolated rows are refused as gaugings" with scenarios {
+  rating = each("", flume_rating)
+  with_tool(() => {
+    write_file(
+      "gaugings.csv",
+      """
+        stage,discharge,source
+        1.000,9.500,measured
+        2.000,26.870,measured
+        3.000,49.363,measured
+        4.000,73.000,extrapolated
+        5.000,99.000,extrapolated
+
+        """,
+    )
+    expect run_command("{split} --flood 5 {rating}", input: "write\n") == extrapolated_refusal(5)
+    expect read_file("table.csv") is none
+  })
+}
