@@ -134,3 +134,50 @@ test "whatever is typed as notes, every row is counted or they're refused" (note
   gaugings = Gaugings.parse(text) catch _ { return }
   expect gaugings.by_stage.size == 3
 }
+
+// Headings and cells as they're typed, and whether each is the one that a table has.
+table Title | typed: Str    | is_source: Bool {
+  source    | "source"      | true
+  spaced    | " source\t"   | true
+  quoted    | `" source"`   | true
+  longer    | "source of E" | false
+  note      | "note"        | false
+}
+
+table Mark | typed: Str            | is_extrapolated: Bool {
+  measured | "measured"            | false
+  blank    | ""                    | false
+  longer   | "edges extrapolated"  | false
+  listed   | `"boat,extrapolated"` | false
+  plain    | "extrapolated"        | true
+  spaced   | "\t extrapolated "    | true
+  quoted   | `"extrapolated "`     | true
+}
+
+// A line of the sheet, which has another column before, between and after its own.
+type Marked { marks: [Mark; 3], follows_blank_line: Bool, is_damaged: Bool }
+
+test "every row is counted, unless one is extrapolated, and then the first at fault is named" (
+  titles: [Title; 3],
+  first: Marked,
+  rest: List<Marked>,
+) {
+  var lines: List<Text> = ["{titles[0].typed},stage,{titles[1].typed},discharge,{titles[2].typed}"]
+  var bad_line: Int? = none
+  for i, row in [first] + rest {
+    if row.follows_blank_line { lines.push("") }
+    discharge = if row.is_damaged { "-1" } else { "1" }
+    lines.push("{row.marks[0].typed},{i},{row.marks[1].typed},{discharge},{row.marks[2].typed}")
+    is_extrapolated = [0, 1, 2].any(at => titles[at].is_source and row.marks[at].is_extrapolated)
+    if bad_line is none and (is_extrapolated or row.is_damaged) { bad_line = lines.size }
+  }
+
+  ending = each("\n", "\r\n")
+  text = each("", "\u{feff}") + lines.join(ending) + each(ending, "")
+  gaugings = Gaugings.parse(text) catch e {
+    expect bad_line is some(line) and "{e}".ends_with(" line {line}")
+    return
+  }
+
+  expect bad_line is none and gaugings.by_stage.size == rest.size + 1
+}

@@ -1476,3 +1476,63 @@ test "an earlier table's extrapolated rows are refused as gaugings" with scenari
     expect read_file("table.csv") is none
   })
 }
+
+test "a table that's given as gaugings never moves the highest gauging up" (above_join: NearMm)
+    with scenarios {
+  options = each("--step 250", "--step 1000 --figures 2")
+  with_tool(() => {
+    flood = Meters.units(2500 + above_join)
+    expect run_command(
+      "{station} --flood {flood} {options} --out table.csv",
+      input: "write",
+    ).exit_code == 0
+    written = read_file("table.csv") else panic("it was written")
+    write_file("gaugings.csv", written)
+
+    again = run_command(inputs, input: "write")
+    match written.lines().find_where(line => line.ends_with(",extrapolated")) {
+      some(at) => expect again == extrapolated_refusal(at + 1) and read_file("table.csv") == written
+      none => {
+        rows = read_file("table.csv") else panic("it was written")
+        expect again.exit_code == 0
+        expect rows.lines().filter(line => line.ends_with(",measured")).last()
+          == "2.500,40.000,measured"
+      }
+    }
+  })
+}
+
+test "other comments, other sources and other columns are still accepted" with scenarios {
+  with_tool(() => {
+    rows = "1,9.3,measured,\n2,27.2,wading,extrapolated\n3,48.6,edges extrapolated,\n"
+    write_file("gaugings.csv", "stage,discharge,source,note\n{rows}")
+    stdout = """
+      3 gaugings from 1.000 m to 3.000 m
+      rating: Q = 9.5 (h - 0)^1.5
+      model: slope 0.001, roughness channel 0.03
+      stage  gauged  modeled  departure  percent
+      1.000   9.300    9.335     -0.035     -0.4
+      2.000  27.200   26.741     +0.459     +1.7
+      3.000  48.600   48.084     +0.516     +1.1
+      mean +0.8%, root mean square 1.2%
+      stage,discharge,source
+      1.000,9.500,measured
+      2.000,26.870,measured
+      3.000,49.363,measured
+      4.000,73.080,extrapolated
+      5.000,98.362,extrapolated
+
+      wrote 5 rows to /dev/stdout
+      model: slope 0.001, roughness channel 0.03
+      join: at 3.000 m the model's 48.084 is shifted to the rating's 49.363
+      stage  gauged   curve  departure  percent
+      1.000   9.300   9.500     -0.200     -2.1
+      2.000  27.200  26.870     +0.330     +1.2
+      3.000  48.600  49.363     -0.763     -1.5
+      mean -0.8%, root mean square 1.7%
+
+      """
+    arguments = "{printing.replace("flume", "commented")} {flume_rating} --flood 5 --step 1000"
+    expect run_command(arguments, input: "write\n") == CommandResult { stdout }
+  })
+}
