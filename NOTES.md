@@ -24,6 +24,7 @@
 13. A survey row whose offset is a spreadsheet's error is never skipped.
 14. No fitted segment above a break has a B below 0.5. Apart from that floor and the rounding, every
     segment's fit is the least-squares one within its range for E.
+15. A row that's marked as extrapolated never counts as a gauging.
 
 ## Other rules
 - The command fits one power law to the gaugings, or one to each segment if there are breaks, unless
@@ -46,6 +47,9 @@
   says so after its `join:` line, even if no row is extrapolated.
 - Gaugings are refused if any quoted cell, even in the header or an ignored column, runs over a line
   break, which may be a lone CR. The message names the line on which the first such cell begins.
+- Gaugings are refused, even under `--rating`, if any column headed `source` has the cell
+  `extrapolated`, ignoring the spaces around either. Any other source counts, even `Extrapolated`. The
+  message names the first such line, unless a row above it can't be read.
 - Gaugings are refused if their highest stage has no gauging with flow, even under `--rating`.
 - Each segment is fitted to its own gaugings, going up, by least squares on logarithms. The lowest, or
   a rating with no breaks, needs flow at three different stages, and a higher one at two. A gauging

@@ -108,6 +108,8 @@ Lengths are in meters, above the gauge's datum for stages and elevations. Discha
   are ignored. There are no comments, so a row with a `#` before its date still counts. A quoted cell
   has to end on the line where it begins, so a ditto mark (`"`) is refused. The highest stage needs
   a gauging with flow, so leave out a peak that nobody gauged.
+- **A table isn't gaugings,** so they're refused if a column headed `source` has the cell `extrapolated`.
+  A table without such cells can't be told from gaugings, and all of its rows count.
 - **A survey** is CSV without quotes, with the header `offset,elevation,zone,roughness` and its points
   in order across the river. A point with a new zone name and a Manning's n starts that zone, which
   runs to the start of the next. Give each floodplain a zone of its own, as example/surveys/bridge.csv

@@ -50,7 +50,8 @@ pub fn Gaugings.of(gaugings: [Gauging]) -> Gaugings {
   Gaugings { by_stage }
 }
 
-// Reads CSV that has the columns `stage` and `discharge`, and ignores any others.
+// Reads CSV that has the columns `stage` and `discharge`. It ignores any others, except to refuse a
+// table's extrapolated rows.
 pub fn Gaugings.parse(text: Str) -> Gaugings {
   claim if succeeds {
     any csv.decode_with<Gauging>(from) returned rows {
@@ -62,7 +63,18 @@ pub fn Gaugings.parse(text: Str) -> Gaugings {
   refuse_repeated_column(text)
   options = csv.Options { header_rules: csv.HeaderRules { duplicate_names: :first } }
   records = csv.RecordOptions { trim_cells: true }
-  Gaugings.of(csv.decode_with<Gauging>(text, options, records: records))
+  rows = csv.decode_with<Gauging>(text, options, records: records) catch e {
+    // An extrapolated row may come before this mistake.
+    refuse_extrapolated(text, last_line: match e {
+      csv.ParseError(error) => error.line
+      csv.RecordError(error) => error.line
+    })
+
+    fail e
+  }
+
+  refuse_extrapolated(text)
+  Gaugings.of(rows)
 }
 
 pub data OpenQuote { line: Int }
@@ -88,6 +100,28 @@ fn refuse_repeated_column(text: Str) {
   for name in csv.column_names<Gauging>() {
     if header.row.count(heading => heading.trim() == name) > 1 {
       fail csv.ParseError { line: header.line, kind: :duplicate_column }
+    }
+  }
+}
+
+pub data Extrapolated { line: Int }
+
+Extrapolated is Shown {
+  fn text(self) -> Text {
+    "a row that's marked as extrapolated isn't a gauging, on line {@line}"
+  }
+}
+
+// Several columns may be headed `source`.
+fn refuse_extrapolated(text: Str, last_line: Int = Int.max_value()) {
+  var reader = csv.reader(text, ',')
+  if not reader.next() { return }
+  is_source = reader.row.map(heading => heading.trim() == "source")
+  while reader.line < last_line and reader.next() {
+    for i, cell in reader.row {
+      if is_source.get(i) == true and cell.trim() == "extrapolated" {
+        fail Extrapolated { line: reader.line }
+      }
     }
   }
 }

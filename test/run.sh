@@ -89,7 +89,7 @@ for input in gaugings.csv surveys/flume.csv; do
 done
 
 # Gaugings that are moved there are safe too, even if they look like a table.
-cp table.csv rows.csv
+grep -v extrapolated table.csv | tee before > rows.csv
 rm out
 code=0
 {
@@ -98,7 +98,7 @@ code=0
   echo write
 } | "$PROGRAM" --gaugings rows.csv --surveys surveys --section flume.csv \
   --slope 0.0009 --flood 4 --out moved.csv > out 2> err || code=$?
-cmp table.csv moved.csv
+cmp before moved.csv
 test "$code" = 1
 echo 'extend-rating: line 1: the table would overwrite an input' | diff - err
 
