@@ -1,11 +1,5 @@
 # Notes
 
-## Open questions about the spec
-- With `--figures`, what should a row just above the highest gauging show, if the nearest value would
-  make the table fall? After a measured 24.127, an extrapolated 24.331 is 24.000 to two figures, which
-  breaks rule 3. For now such a row is rounded up, to 25.000. It could instead repeat 24.127, which is
-  closer, but shows more figures than were asked for.
-
 ## Rules that must always hold
 1. At or below the highest gauging, every discharge in the table is the fitted rating's.
 2. The extension starts from exactly the fitted discharge, so the curve has no step.
@@ -41,8 +35,10 @@
 - The flood stage may be below the highest gauging, but not below the lowest.
 - Discharges are rounded to 0.001 m³/s. A stage that isn't a whole number of millimeters is refused.
 - `--figures N` rounds each extrapolated row again, from its discharge to 0.001 m³/s, to the nearest
-  value with N significant figures. An exact half goes up, and so does a row whose nearest value is
-  below the last measured row's. It gives no warning, and the warnings go by the curve before it.
+  value with N significant figures. An exact half goes up. It gives no warning, and the warnings go by
+  the curve before it.
+- Under `--figures`, a row whose nearest value is below the last measured row's is rounded up. After a
+  measured 24.127, two figures make 24.331 into 25.000.
 - An N that isn't a whole number from 2 to 6 is a wrong command line. With `--figures`, each `write`
   says so after its `join:` line, even if no row is extrapolated.
 - Gaugings are refused if any quoted cell, even in the header or an ignored column, runs over a line
