@@ -187,13 +187,16 @@ survey folder and the system's own files.
 
 **Only tested:**
 - The fit, each segment's formula and the rounding of discharges to 0.001 m³/s. The proofs take these
-  as they are, so they don't say that the rating is the best fit.
+  as they are, so they don't say that the rating is the best fit, or that B is held only where it should
+  be. Tests compare each kind of fit with a slow, plain search.
 - That each segment is fitted to its own gaugings, that good breaks are accepted, the other refusals
   of breaks, and that the printed numbers repeat a table.
 - The C model: reading a survey, its bed and top, its hydraulics, that it uses the slope and roughness
-  that you set, and that it answers stages in order.
+  that you set, and that it answers stages in order. That includes refusing a spreadsheet's error, and a
+  zone with no width.
 - Reading the options, the gaugings and the commands, and passing each on to where it's used. That
-  includes that every row of the gaugings is counted, or they're refused.
+  includes that every row of the gaugings is counted, or they're refused, as they are for a row that's
+  marked as extrapolated.
 - That the report and the comparison are printed, their differences, percentages and layout, the line
   on `--figures`, and the warnings.
 - Finding whether the output has data to lose, is an earlier table, or is the gaugings' file after a move.
