@@ -51,109 +51,6 @@ test "a rating that's given is used in place of a fitted one" with scenarios {
   })
 }
 
-test "gaugings that can't be read are refused" with scenarios {
-  with_tool(() => {
-    expect run_command(inputs.replace("gaugings.csv", "lost.csv"))
-      == refusal(`"lost.csv": no such file or folder`)
-    write_file("gaugings.csv", "stage,discharge\n1,-2\n")
-    expect run_command("{inputs}")
-      == refusal("gaugings.csv: discharge: a discharge can't be negative, on line 2")
-  })
-}
-
-test "ditto marks that would hide a gauging are refused" with scenarios {
-  with_tool(() => {
-    rows = "1,10,wading\n2,30,wading\n2.5,43,boat\n3,57,\"\n3.4,70,\"\n"
-    write_file("gaugings.csv", "stage,discharge,note\n{rows}")
-    expect run_command(
-      "{flume} --gaugings gaugings.csv --flood 5 --out table.csv",
-      input: "write\n",
-    ) == refusal("gaugings.csv: a quoted cell isn't closed before the end of line 5")
-  })
-}
-
-test "quoted cells within one line are read" with scenarios {
-  with_tool(() => {
-    rows = [`1,9.3,"wading, in weed"`, `2,27.2,""`, `3,48.6,"boat, 6"" meter"`]
-    write_file("gaugings.csv", "stage,discharge,note\r\n{rows.join("\r\n")}\r\n")
-    write_file("table.csv", "")
-    arguments = "{flume} {flume_rating} --gaugings gaugings.csv --flood 5 --out table.csv"
-    stdout = """
-      3 gaugings from 1.000 m to 3.000 m
-      rating: Q = 9.5 (h - 0)^1.5
-      model: slope 0.001, roughness channel 0.03
-      stage  gauged  modeled  departure  percent
-      1.000   9.300    9.335     -0.035     -0.4
-      2.000  27.200   26.741     +0.459     +1.7
-      3.000  48.600   48.084     +0.516     +1.1
-      mean +0.8%, root mean square 1.2%
-
-      wrote 5 rows to table.csv
-      model: slope 0.001, roughness channel 0.03
-      join: at 3.000 m the model's 48.084 is shifted to the rating's 49.363
-      stage  gauged   curve  departure  percent
-      1.000   9.300   9.500     -0.200     -2.1
-      2.000  27.200  26.870     +0.330     +1.2
-      3.000  48.600  49.363     -0.763     -1.5
-      mean -0.8%, root mean square 1.7%
-
-      """
-    expect run_command(arguments, input: "write\n") == CommandResult { stdout }
-  })
-}
-
-test "a zero can't pass for the highest gauging, even with a rating that's given" with scenarios {
-  with_tool(() => {
-    arguments = "{flume} --gaugings gaugings.csv --out table.csv"
-    write_file("gaugings.csv", "stage,discharge\n1,9.3\n5,0\n2,27.2\n3,48.6\n")
-    expect run_command("{arguments} --flood 6", input: "write\n")
-      == refusal("gaugings.csv: the highest gauging, at 5.000 m, has no flow")
-
-    write_file("gaugings.csv", "stage,discharge\n1,9.3\n2.75,0\n")
-    expect run_command("{arguments} --flood 5 {flume_rating}", input: "write\n")
-      == refusal("gaugings.csv: the highest gauging, at 2.750 m, has no flow")
-  })
-}
-
-test "a zero is listed if it's lower down, or beside the highest flow" with scenarios {
-  with_tool(() => {
-    write_file("gaugings.csv", "stage,discharge\n0.1,0\n1,9.3\n3,48.6\n3,0\n")
-    arguments = "{flume} {flume_rating} --gaugings gaugings.csv --flood 5 --out table.csv"
-    stdout = """
-      4 gaugings from 0.100 m to 3.000 m
-      rating: Q = 9.5 (h - 0)^1.5
-      model: slope 0.001, roughness channel 0.03
-      stage  gauged  modeled  departure  percent
-      0.100   0.000    0.224     -0.224   -100.0
-      1.000   9.300    9.335     -0.035     -0.4
-      3.000  48.600   48.084     +0.516     +1.1
-      3.000   0.000   48.084    -48.084   -100.0
-      mean -49.8%, root mean square 70.7%
-
-      wrote 6 rows to table.csv
-      model: slope 0.001, roughness channel 0.03
-      join: at 3.000 m the model's 48.084 is shifted to the rating's 49.363
-      stage  gauged   curve  departure  percent
-      0.100   0.000   0.300     -0.300   -100.0
-      1.000   9.300   9.500     -0.200     -2.1
-      3.000  48.600  49.363     -0.763     -1.5
-      3.000   0.000  49.363    -49.363   -100.0
-      mean -50.9%, root mean square 70.7%
-
-      """
-    expect run_command(arguments, input: "write\n") == CommandResult { stdout }
-  })
-}
-
-test "gaugings that give no rating are refused" with scenarios {
-  with_tool(() => {
-    write_file("gaugings.csv", "stage,discharge\n")
-    expect run_command(inputs) == refusal("gaugings.csv: there are no gaugings")
-    write_file("gaugings.csv", "stage,discharge\n1,9\n2,5\n3,1\n")
-    expect run_command(inputs) == refusal("no rising power law fits these gaugings")
-  })
-}
-
 test "a table that's refused leaves the old one alone" with scenarios {
   with_tool(() => {
     write_file("table.csv", earlier_csv)
@@ -1450,89 +1347,5 @@ test "the segment below a break is the better of two fits that nearly tie" with 
       """
     expect run_command("{printing} --flood 4 --step 1000 --break 3.17", input: "write\n")
       == CommandResult { stdout }
-  })
-}
-
-fn extrapolated_refusal(line: Int) -> CommandResult {
-  refusal("gaugings.csv: a row that's marked as extrapolated isn't a gauging, on line {line}")
-}
-
-test "an earlier table's extrapolated rows are refused as gaugings" with scenarios {
-  rating = each("", flume_rating)
-  with_tool(() => {
-    write_file(
-      "gaugings.csv",
-      """
-        stage,discharge,source
-        1.000,9.500,measured
-        2.000,26.870,measured
-        3.000,49.363,measured
-        4.000,73.000,extrapolated
-        5.000,99.000,extrapolated
-
-        """,
-    )
-    expect run_command("{split} --flood 5 {rating}", input: "write\n") == extrapolated_refusal(5)
-    expect read_file("table.csv") is none
-  })
-}
-
-test "a table that's given as gaugings never moves the highest gauging up" (above_join: NearMm)
-    with scenarios {
-  options = each("--step 250", "--step 1000 --figures 2")
-  with_tool(() => {
-    flood = Meters.units(2500 + above_join)
-    expect run_command(
-      "{station} --flood {flood} {options} --out table.csv",
-      input: "write",
-    ).exit_code == 0
-    written = read_file("table.csv") else panic("it was written")
-    write_file("gaugings.csv", written)
-
-    again = run_command(inputs, input: "write")
-    match written.lines().find_where(line => line.ends_with(",extrapolated")) {
-      some(at) => expect again == extrapolated_refusal(at + 1) and read_file("table.csv") == written
-      none => {
-        rows = read_file("table.csv") else panic("it was written")
-        expect again.exit_code == 0
-        expect rows.lines().filter(line => line.ends_with(",measured")).last()
-          == "2.500,40.000,measured"
-      }
-    }
-  })
-}
-
-test "other comments, other sources and other columns are still accepted" with scenarios {
-  with_tool(() => {
-    rows = "1,9.3,measured,\n2,27.2,wading,extrapolated\n3,48.6,edges extrapolated,\n"
-    write_file("gaugings.csv", "stage,discharge,source,note\n{rows}")
-    stdout = """
-      3 gaugings from 1.000 m to 3.000 m
-      rating: Q = 9.5 (h - 0)^1.5
-      model: slope 0.001, roughness channel 0.03
-      stage  gauged  modeled  departure  percent
-      1.000   9.300    9.335     -0.035     -0.4
-      2.000  27.200   26.741     +0.459     +1.7
-      3.000  48.600   48.084     +0.516     +1.1
-      mean +0.8%, root mean square 1.2%
-      stage,discharge,source
-      1.000,9.500,measured
-      2.000,26.870,measured
-      3.000,49.363,measured
-      4.000,73.080,extrapolated
-      5.000,98.362,extrapolated
-
-      wrote 5 rows to /dev/stdout
-      model: slope 0.001, roughness channel 0.03
-      join: at 3.000 m the model's 48.084 is shifted to the rating's 49.363
-      stage  gauged   curve  departure  percent
-      1.000   9.300   9.500     -0.200     -2.1
-      2.000  27.200  26.870     +0.330     +1.2
-      3.000  48.600  49.363     -0.763     -1.5
-      mean -0.8%, root mean square 1.7%
-
-      """
-    arguments = "{printing.replace("flume", "commented")} {flume_rating} --flood 5 --step 1000"
-    expect run_command(arguments, input: "write\n") == CommandResult { stdout }
   })
 }

@@ -1,0 +1,46 @@
+// Runs the real main on a simulated machine. The other files here each test one subject with it.
+import server/scenarios { CommandResult, run_command }
+import /src/main
+
+// These follow Q = 10 (h - 0.5)^2 exactly.
+pub const exact_gaugings = "stage,discharge\n1,2.5\n2.5,40\n1.5,10\n2,22.5\n"
+
+// Plays the scene on a machine whose gaugings.csv starts with this text.
+pub fn with_gaugings(text: Str, scene: fn()) {
+  scenarios.run(main.main, autostart: false, files: [("gaugings.csv", text)], scene)
+}
+
+// A survey, and the slope that its model starts with.
+pub data Site { survey: Text, slope: F64 = 0.001, folder: Text = "testdata/surveys" }
+
+// A channel 10 m wide, between walls 6 m high.
+pub const flume = Site { survey: "flume.csv" }
+
+// A channel 10 m wide and 3 m deep, and a floodplain in a zone of its own, up to 5 m.
+pub const compound = Site { survey: "compound.csv", slope: 0.0009 }
+
+pub fn Site.arguments(
+  self,
+  options: Str,
+  out: Str = "table.csv",
+  gaugings: Str = "gaugings.csv",
+) -> Text {
+  model = "--surveys {@folder} --section {@survey} --slope {@slope}"
+  "--gaugings {gaugings} {model} --out {out} {options}"
+}
+
+// Runs a session to its end, with `input` as its commands.
+pub fn Site.run(
+  self,
+  options: Str,
+  input: Str = "",
+  out: Str = "table.csv",
+  gaugings: Str = "gaugings.csv",
+) -> CommandResult {
+  run_command(@arguments(options, out, gaugings), input)
+}
+
+// How the program ends when it refuses an input.
+pub fn refusal(message: Str) -> CommandResult {
+  CommandResult { exit_code: 1, stderr: "extend-rating: {message}\n" }
+}
