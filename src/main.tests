@@ -3,7 +3,6 @@ import file_details
 import server/scenarios {
   CommandResult, check_all_or_nothing, main_host, read_file, run_command, start_command, write_file,
 }
-import ./units { Meters }
 
 // These follow Q = 10 (h - 0.5)^2 exactly.
 const gaugings_csv = "stage,discharge\n1,2.5\n2.5,40\n1.5,10\n2,22.5\n"
@@ -57,19 +56,6 @@ test "a table that's refused leaves the old one alone" with scenarios {
     session = run_command("{inputs} --rating 10 0.5 100", input: "write")
     expect session.exit_code == 1 and read_file("table.csv") == earlier_csv
     expect session.stderr == "extend-rating: line 1: a discharge is too large to write\n"
-  })
-}
-
-test "a survey that doesn't span the highest gauging is refused" with scenarios {
-  with_tool(() => {
-    write_file("gaugings.csv", "stage,discharge\n-2,1\n-1,4\n0,9\n")
-    expect run_command(inputs) == refusal(
-      "the highest gauging, at 0.000 m, isn't above the bed, at 0 m: check the survey's datum"
-    )
-
-    write_file("gaugings.csv", "stage,discharge\n1,1\n2,4\n5.001,25\n")
-    expect run_command(inputs)
-      == refusal("both ends of the survey have to reach 5.001 m, but one is at 5 m")
   })
 }
 
@@ -134,21 +120,6 @@ test "the table is written from the latest settings, and the departures are list
       mean -2.5%, root mean square 7.9%
 
       """)
-  })
-}
-
-test "a flood stage can be anywhere from the lowest gauging to the top of the survey"
-    with scenarios {
-  with_tool(() => {
-    to_flood = "{station} --out table.csv --flood"
-    expect run_command("{to_flood} 1", input: "write").stdout.contains("\n2.500  40.000  40.000 ")
-    expect read_file("table.csv") == "stage,discharge,source\n1.000,2.500,measured\n"
-    expect run_command("{to_flood} 5", input: "write").stdout.contains("wrote 401 rows")
-    expect run_command("{to_flood} 0.999")
-      == refusal("the flood stage is below the lowest gauging, at 1.000 m")
-    expect run_command("{to_flood} 5.001")
-      == refusal("both ends of the survey have to reach 5.001 m, but one is at 5 m")
-    expect run_command("{to_flood} 4.0005").exit_code == 2
   })
 }
 
@@ -353,136 +324,6 @@ test "a change that the table doesn't have is pointed out" with scenarios {
     expect run_command(inputs, input: "write\n{change}\n").stderr
       == "warning: the model has changed since the table was written\n"
     expect run_command(inputs, input: "write\ncompare\nhelp\n").stderr == ""
-  })
-}
-
-test "where the model's discharge falls, the table stays level and says so" with scenarios {
-  with_tool(() => {
-    session = run_command("{inputs.replace("compound", "bench")} --step 250", input: "write")
-    expect session.stderr
-      == "warning: the model's discharge falls between 3.001 m and 3.395 m, so the table is held level where it does\n"
-    expect read_file("table.csv") is some(rows)
-      and rows.contains("3.000,50.474,extrapolated\n3.250,50.474,extrapolated\n3.500,58.")
-  })
-}
-
-fn dip_warning(stage: Str) -> Text {
-  "warning: the model's discharge at the highest gauging is below that at {stage} m, so the extension may be too high\n"
-}
-
-const bench =
-  "--surveys testdata/surveys --section bench.csv --gaugings gaugings.csv --out table.csv"
-
-test "a join in a dip of the model is pointed out" with scenarios {
-  with_tool(() => {
-    write_file("gaugings.csv", "stage,discharge\n1,9\n2,27\n3.001,48\n")
-    stdout = """
-      3 gaugings from 1.000 m to 3.001 m
-      rating: Q = 9.5 (h - 0)^1.5
-      model: slope 0.001, roughness all 0.03
-      stage  gauged  modeled  departure  percent
-      1.000   9.000    9.335     -0.335     -3.6
-      2.000  27.000   26.741     +0.259     +1.0
-      3.001  48.000   20.916    +27.084   +129.5
-      mean +42.3%, root mean square 74.8%
-
-      wrote 5 rows to table.csv
-      model: slope 0.001, roughness all 0.03
-      join: at 3.001 m the model's 20.916 is shifted to the rating's 49.388
-      stage  gauged   curve  departure  percent
-      1.000   9.000   9.500     -0.500     -5.3
-      2.000  27.000  26.870     +0.130     +0.5
-      3.001  48.000  49.388     -1.388     -2.8
-      mean -2.5%, root mean square 3.5%
-
-      """
-    arguments = "{bench} {flume_rating} --slope 0.001 --flood 4 --step 1000"
-    expect run_command(arguments, input: "write\n")
-      == CommandResult { stdout, stderr: dip_warning("3.000") }
-  })
-}
-
-test "the warning of a dip at the join comes before that of a table held level" with scenarios {
-  with_tool(() => {
-    write_file("gaugings.csv", "stage,discharge\n1,5\n2.05,14\n")
-    terraces = bench.replace("bench.csv", "terraces.csv")
-    stderr = run_command("{terraces} {flume_rating} --slope 0.001 --flood 3", input: "write").stderr
-    expect stderr.starts_with(dip_warning("2.000"))
-    expect stderr.lines().size == 2 and stderr.ends_with("held level where it does\n")
-  })
-}
-
-test "there's no warning of a dip at its edge, without an extension, or without a table"
-    with scenarios {
-  with_tool(() => {
-    arguments = "{bench} {flume_rating} --slope 0.001"
-    write_file("gaugings.csv", "stage,discharge\n1,9\n3,48\n")
-    expect not run_command("{arguments} --flood 4", input: "write").stderr.contains("too high")
-
-    write_file("gaugings.csv", "stage,discharge\n1,9\n3.001,48\n")
-    expect run_command("{arguments} --flood 3.001", input: "write").stderr == ""
-    expect run_command("{arguments} --flood 3.002", input: "write").stderr == dip_warning("3.000")
-
-    unsaved = arguments.replace("table.csv", "lost/table.csv")
-    session = run_command("{unsaved} --flood 4", input: "write")
-    expect session.exit_code == 1 and not session.stderr.contains("warning")
-  })
-}
-
-// A short way in stage, as from the edge of a bench. A dip in the model is narrower than this.
-type NearMm = Int where 0 <= it <= 700
-
-// Returns the warning that's due, from the model's discharge at every millimeter.
-fn expected_dip_warning(model: Model, lowest: Int, join: Int, flood: Int) -> Text {
-  liters = model.discharges(List.filled_by(join + 1, mm => F64(mm) / 1000.0))
-    .map(discharge => (discharge * 1000.0).round())
-  var warning = "", greatest = liters[join]
-  for mm in lowest..=join {
-    if flood > join and liters[mm] > greatest {
-      greatest = liters[mm]
-      warning = dip_warning("{Meters.units(mm)}")
-    }
-  }
-
-  warning
-}
-
-test "each write warns just if the model has been higher below the join, and says where" (
-  past_edge: NearMm,
-  below_join: NearMm,
-  above_join: NearMm,
-) with scenarios {
-  set_time_limit(120s)
-  (survey, edge) = each(("bench.csv", 3000), ("terraces.csv", 2000), ("terraces.csv", 3500))
-  join = edge + past_edge
-  lowest = each(1, join - below_join)
-  flood = each(lowest, join + above_join)
-
-  // At the gentler slope, many stages round to the same discharge.
-  slopes: List<Slope> = [0.001, 1e-9]
-  expected = slopes.map(slope => {
-    model = Model.open(grants.readable("testdata/surveys"), survey, slope)
-    expected_dip_warning(model, lowest, join, flood)
-  })
-
-  with_tool(() => {
-    write_file(
-      "gaugings.csv",
-      "stage,discharge\n{Meters.units(lowest)},1\n{Meters.units(join)},2\n",
-    )
-    arguments = "{bench.replace("bench.csv", survey)} {flume_rating} --slope 0.001 --step 1000"
-    session =
-      run_command("{arguments} --flood {Meters.units(flood)}", input: "write\nslope 1e-9\nwrite\n")
-    warnings = session.stderr.lines().filter(line => not line.contains("held level"))
-    expect session.exit_code == 0
-    expect warnings.map(line => "{line}\n").join("") == expected.join("")
-  })
-}
-
-test "a survey that can't be read is named with its folder" with scenarios {
-  with_tool(() => {
-    expect run_command(inputs.replace("compound", "lost"))
-      == refusal("testdata/surveys/lost.csv: No such file or directory")
   })
 }
 
@@ -1169,28 +1010,6 @@ test "--figures takes a whole number from 2 to 6, as the help says" with scenari
   })
 }
 
-const flume_csv = "stage,discharge\n1,9.3\n2,27.2\n3,48.6\n"
-
-// Expects a survey in testdata/damaged to be refused before anything is printed or saved.
-fn expect_damaged(name: Str, reason: Str) {
-  write_file("gaugings.csv", flume_csv)
-  arguments = split.replace("testdata/surveys", "testdata/damaged").replace("flume.csv", name)
-  for rating in ["", flume_rating] {
-    expect run_command("{arguments} --flood 5 {rating}", input: "write\n")
-      == refusal("testdata/damaged/{name}: {reason}")
-  }
-
-  expect read_file("table.csv") is none
-}
-
-test "a spreadsheet's error in place of an offset is refused" with scenarios {
-  with_tool(() => {
-    reason = "a spreadsheet's error is in place of an offset"
-    expect_damaged("lost_offset.csv", "{reason}, on line 5")
-    expect_damaged("not_available.csv", "{reason}, on line 6")
-  })
-}
-
 // README.md's gaugings, and a second one of the same flood, which is higher but has less flow.
 const close_floods_csv = """
   stage,discharge
@@ -1255,13 +1074,6 @@ test "a segment that would leap above its break has its B held at 0.5" with scen
     refitted = run_command("{printing} --flood 4", input: "breaks 2.9\nwrite\n").stdout
     expect refitted.contains("\nabove 2.900 m: Q = 116.659 (h - 2.266)^0.5\n")
     expect refitted.contains("\n2.900,92.888,measured\n2.910,93.618,measured\n")
-  })
-}
-
-test "a wall in a zone of its own is refused, with the first such zone's line" with scenarios {
-  with_tool(() => {
-    expect_damaged("right_wall.csv", "the zone that starts here has no width, on line 4")
-    expect_damaged("both_walls.csv", "the zone that starts here has no width, on line 2")
   })
 }
 

@@ -5,6 +5,9 @@ import /src/main
 // These follow Q = 10 (h - 0.5)^2 exactly.
 pub const exact_gaugings = "stage,discharge\n1,2.5\n2.5,40\n1.5,10\n2,22.5\n"
 
+// These are close to what the model gives for the flume.
+pub const flume_gaugings = "stage,discharge\n1,9.3\n2,27.2\n3,48.6\n"
+
 // Plays the scene on a machine whose gaugings.csv starts with this text.
 pub fn with_gaugings(text: Str, scene: fn()) {
   scenarios.run(main.main, autostart: false, files: [("gaugings.csv", text)], scene)
