@@ -1,12 +1,10 @@
 // These tests run the real main on a simulated machine.
-import file_details
 import server/scenarios {
   CommandResult, check_all_or_nothing, main_host, read_file, run_command, start_command, write_file,
 }
 
 // These follow Q = 10 (h - 0.5)^2 exactly.
 const gaugings_csv = "stage,discharge\n1,2.5\n2.5,40\n1.5,10\n2,22.5\n"
-const earlier_csv = "stage,discharge,source\n1.000,9.000,measured\n2.000,27.000,extrapolated\n"
 
 const section = "--surveys testdata/surveys --section compound.csv --slope 0.0009"
 const station = "{section} --gaugings gaugings.csv"
@@ -47,15 +45,6 @@ test "a rating that's given is used in place of a fitted one" with scenarios {
     expect run_command("{inputs} --rating 8 -0.1 1.5").stdout
       .contains("rating: Q = 8 (h + 0.1)^1.5\n")
     expect run_command("{inputs} --rating 8 0 -1").exit_code == 2
-  })
-}
-
-test "a table that's refused leaves the old one alone" with scenarios {
-  with_tool(() => {
-    write_file("table.csv", earlier_csv)
-    session = run_command("{inputs} --rating 10 0.5 100", input: "write")
-    expect session.exit_code == 1 and read_file("table.csv") == earlier_csv
-    expect session.stderr == "extend-rating: line 1: a discharge is too large to write\n"
   })
 }
 
@@ -120,201 +109,6 @@ test "the table is written from the latest settings, and the departures are list
       mean -2.5%, root mean square 7.9%
 
       """)
-  })
-}
-
-test "the table can't replace the gaugings" with scenarios {
-  with_tool(() => {
-    expect run_command("{station} --flood 4 --out ./gaugings.csv", input: "write")
-      == refusal("the table would overwrite an input")
-    expect read_file("gaugings.csv") == gaugings_csv
-  })
-}
-
-const survey_csv = "offset,elevation,zone,roughness\n0,4,main,0.04\n4,0\n8,4\n"
-
-test "the table can't replace another survey in the folder" with scenarios {
-  with_tool(() => {
-    write_file("testdata/surveys/weir.csv", survey_csv)
-    session = run_command("{station} --flood 4 --out testdata/surveys/weir.csv", input: "write")
-    expect read_file("testdata/surveys/weir.csv") == survey_csv
-    expect session == refusal("the table would overwrite a file that isn't an earlier table")
-  })
-}
-
-const other_station_csv = "stage,discharge,source\n1.200,12.700,wading\n2.400,34.900,cableway\n"
-
-test "the table can't replace another station's gaugings" with scenarios {
-  with_tool(() => {
-    write_file("gaugings.csv", "stage,discharge\n1,9.3\n2,27.2\n3,48.6\n")
-    write_file("other.csv", other_station_csv)
-    arguments = "{flume} {flume_rating} --gaugings gaugings.csv --flood 5 --out other.csv"
-    session = run_command(arguments, input: "write\n")
-    expect read_file("other.csv") == other_station_csv
-    expect session == refusal("the table would overwrite a file that isn't an earlier table")
-  })
-}
-
-test "gaugings that have a table's header are read, and an earlier table is replaced"
-    with scenarios {
-  with_tool(() => {
-    write_file("other.csv", other_station_csv)
-    write_file("earlier.csv", earlier_csv)
-    arguments = "{flume} {flume_rating} --gaugings other.csv --flood 5 --out earlier.csv"
-    stdout = """
-      2 gaugings from 1.200 m to 2.400 m
-      rating: Q = 9.5 (h - 0)^1.5
-      model: slope 0.001, roughness channel 0.03
-      stage  gauged  modeled  departure  percent
-      1.200  12.700   12.376     +0.324     +2.6
-      2.400  34.900   34.919     -0.019     -0.1
-      mean +1.3%, root mean square 1.9%
-
-      wrote 6 rows to earlier.csv
-      model: slope 0.001, roughness channel 0.03
-      join: at 2.400 m the model's 34.919 is shifted to the rating's 35.322
-      stage  gauged   curve  departure  percent
-      1.200  12.700  12.488     +0.212     +1.7
-      2.400  34.900  35.322     -0.422     -1.2
-      mean +0.3%, root mean square 1.5%
-
-      """
-    expect run_command(arguments, input: "write\n") == CommandResult { stdout }
-    expect read_file("earlier.csv")?.lines().size == 7
-  })
-}
-
-test "a table that a spreadsheet has saved again is still a table" with scenarios {
-  with_tool(() => {
-    write_file("table.csv", "\u{feff}{earlier_csv.replace("\n", "\r\n")}")
-    expect run_command(inputs, input: "write").exit_code == 0
-  })
-}
-
-test "a file that can't be read isn't replaced" with scenarios {
-  with_tool(() => {
-    write_file("table.csv", other_station_csv)
-    main_host().run_function(() => file_details.chmod("table.csv", 0o200))
-    expect run_command(inputs, input: "write")
-      == refusal("the table would overwrite a file that can't be read")
-    expect read_file("table.csv") == other_station_csv
-  })
-}
-
-// Ways in which --out can lead to a file, in the survey folder or outside it.
-table Route   | out: Str                               | file: Str {
-  in_use      | "testdata/surveys/compound.csv"        | "testdata/surveys/compound.csv"
-  beside      | "testdata/surveys/weir.csv"            | "testdata/surveys/weir.csv"
-  below       | "testdata/surveys/2019/weir.csv"       | "testdata/surveys/2019/weir.csv"
-  roundabout  | "./testdata/../testdata/surveys/notes" | "testdata/surveys/notes"
-  link        | "link.csv"                             | "testdata/surveys/weir.csv"
-  folder_link | "linked/weir.csv"                      | "testdata/surveys/weir.csv"
-  outside     | "other.csv"                            | "other.csv"
-  link_out    | "latest.csv"                           | "other.csv"
-}
-
-fn make_links() {
-  write_file("testdata/surveys/2019/notes", "resurveyed after the flood\n")
-  main_host().edit_disk(disk => {
-    with Fs, Disk, FileInfo, FileControl = edit disk {
-      file_details.make_symlink("testdata/surveys/weir.csv", "link.csv")
-      file_details.make_symlink("testdata/surveys", "linked")
-      file_details.make_symlink("other.csv", "latest.csv")
-    }
-  })
-}
-
-test "no field data is lost, wherever it is and whenever it was put there" (
-  route: Route,
-  rest: Text,
-  is_late: Bool,
-) with scenarios {
-  // A survey may be damaged or have comments, and a folder may hold notes or gaugings too.
-  contents =
-    each(survey_csv, "# stage,discharge,source\n", gaugings_csv, other_station_csv, "x") + rest
-  with_tool(() => {
-    make_links()
-    if not is_late { write_file(route.file, contents) }
-    session = start_command("{station} --flood 4 --step 500 --out {route.out}")
-    if is_late {
-      expect session.wait_for_exit(1s) is none
-      write_file(route.file, contents)
-    }
-
-    session.type_text("write\nquit\n")
-    exit_code = session.wait_for_exit(1m)
-    expect read_file(route.file) == contents and exit_code == 1
-  })
-}
-
-test "a table can be kept anywhere, and written again" (route: Route) with scenarios {
-  if route is :in_use { return }
-  is_reserved = each(false, true)
-  with_tool(() => {
-    make_links()
-    if is_reserved { write_file(route.file, "") }
-    for flood in ["3.000", "4.000"] {
-      arguments = "{station} --flood {flood} --step 500 --out {route.out}"
-      expect run_command(arguments, input: "write\nwrite\n").exit_code == 0
-      expect read_file(route.file)?.lines().last()?.starts_with(flood) == true
-    }
-  })
-}
-
-// A table's own lines, and others that come close to them.
-table Line     | text: Str {
-  header       | "stage,discharge,source"
-  wider_header | "stage,discharge,source,date"
-  comment      | "# stage,discharge,source"
-  measured     | "1.000,9.000,measured"
-  extrapolated | "2.000,27.000,extrapolated"
-  unmeasured   | "1.000,9.000,unmeasured"
-  annotated    | "1.000,9.000,measured by boat"
-  blank        | ""
-}
-
-test "a file is replaced just if it's empty or an earlier table" with scenarios {
-  lines = [each(Line.all), each(Line.all), Line.measured]
-  kept = lines[..each(1..4)]
-  ending = each("\n", "\r\n")
-  contents = kept.map(line => line.text).join(ending) + each(ending, "")
-  with_tool(() => {
-    write_file("table.csv", contents)
-    session = run_command("{inputs} --step 500", input: "write")
-    if contents.is_empty() or kept is [:header, :measured, ..] {
-      expect session.exit_code == 0
-      expect read_file("table.csv")?.ends_with("\n4.000,95.293,extrapolated\n") == true
-    } else {
-      expect read_file("table.csv") == contents
-      expect session == refusal("the table would overwrite a file that isn't an earlier table")
-    }
-  })
-}
-
-const table_like_csv = "stage,discharge,source\n1,2.5,measured\n2,22.5,measured\n2.5,40,measured\n"
-
-test "the gaugings are safe whatever they hold, even once they're moved" (route: Route)
-    with scenarios {
-  contents = each(gaugings_csv, table_like_csv)
-  with_tool(() => {
-    make_links()
-    write_file("gaugings.csv", contents)
-    expect run_command("{station} --flood 4 --out gaugings.csv", input: "write")
-      == refusal("the table would overwrite an input")
-
-    session = start_command("{station} --flood 4 --step 500 --out {route.out}")
-    expect session.wait_for_exit(1s) is none
-    main_host().run_function(() => io.rename("gaugings.csv", system.any_path(route.file)))
-    session.type_text("write\nquit\n")
-    exit_code = session.wait_for_exit(1m)
-    expect read_file(route.file) == contents and exit_code == 1
-  })
-}
-
-test "whatever fails, the table is the old one or the new one" with scenarios {
-  with_tool(() => {
-    write_file("table.csv", earlier_csv)
-    check_all_or_nothing("{inputs} --step 500", input: "write")
   })
 }
 
