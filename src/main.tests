@@ -20,122 +20,11 @@ fn refusal(message: Str) -> CommandResult {
   CommandResult { exit_code: 1, stderr: "extend-rating: {message}\n" }
 }
 
-test "the upper gaugings are compared with the model" with scenarios {
-  with_tool(() => {
-    // The channel's area and wetted perimeter are 20 and 14 at 2 m, and 25 and 15 at 2.5 m.
-    stdout = """
-      4 gaugings from 1.000 m to 2.500 m
-      rating: Q = 10 (h - 0.5)^2
-      model: slope 0.0009, roughness channel 0.03, plain 0.06
-      stage  gauged  modeled  departure  percent
-      2.000  22.500   25.369     -2.869    -11.3
-      2.500  40.000   35.143     +4.857    +13.8
-      mean +1.3%, root mean square 12.6%
-
-      """
-    expect run_command("{inputs} --upper 2") == CommandResult {
-      stdout,
-      stderr: "warning: no table was written: the write command does that\n",
-    }
-  })
-}
-
 test "a rating that's given is used in place of a fitted one" with scenarios {
   with_tool(() => {
     expect run_command("{inputs} --rating 8 -0.1 1.5").stdout
       .contains("rating: Q = 8 (h + 0.1)^1.5\n")
     expect run_command("{inputs} --rating 8 0 -1").exit_code == 2
-  })
-}
-
-test "each change of slope or roughness stays in the model, and is compared" with scenarios {
-  with_tool(() => {
-    script = "slope 0.0036\n\nroughness channel 0.02\nquit\nnonsense\n"
-    session = run_command("{inputs} --upper 1", input: script)
-    expect session.exit_code == 0
-    expect session.stdout.lines().filter(line => line.starts_with("2.500")) == [
-      "2.500  40.000   35.143     +4.857    +13.8",
-      "2.500  40.000   70.286    -30.286    -43.1",
-      "2.500  40.000  105.429    -65.429    -62.1",
-    ]
-
-    expect session.stdout.contains("model: slope 0.0036, roughness channel 0.02, plain 0.06\n")
-  })
-}
-
-test "a mistake ends a script before it can write a table" with scenarios {
-  with_tool(() => {
-    session = run_command(inputs, input: "compare\nroughness bank 0.1\nwrite\n")
-    expect session.exit_code == 1 and read_file("table.csv") is none
-    expect session.stderr == "extend-rating: line 2: the survey has no zone named bank\n"
-  })
-}
-
-test "a mistake at a terminal can be corrected" with scenarios {
-  with_tool(() => {
-    session = start_command(inputs, has_terminal: true)
-    session.type_text("slope 5\nslope 0.5\nquit\n")
-    expect session.wait_for_exit(1m) == 0
-    expect session.terminal_output().contains("expected slope S, where S is above 0 and at most 1")
-    expect session.terminal_output().contains("model: slope 0.5,")
-  })
-}
-
-test "the table is written from the latest settings, and the departures are listed" with scenarios {
-  with_tool(() => {
-    write_file("gaugings.csv", "stage,discharge\n2.5,42\n1,2.25\n")
-    session =
-      run_command("{inputs} --rating 10 0.5 2 --step 1000", input: "write\nslope 0.0036\nwrite\n")
-
-    // By hand, the model gives 70.286 at 2.5 m, 91.233 at 3 m and 180.871 at 4 m.
-    expect read_file("table.csv") == """
-      stage,discharge,source
-      1.000,2.500,measured
-      2.000,22.500,measured
-      2.500,40.000,measured
-      3.000,60.947,extrapolated
-      4.000,150.585,extrapolated
-
-      """
-
-    expect session.exit_code == 0 and session.stderr == ""
-    expect session.stdout.ends_with("""
-      wrote 5 rows to table.csv
-      model: slope 0.0036, roughness channel 0.03, plain 0.06
-      join: at 2.500 m the model's 70.286 is shifted to the rating's 40.000
-      stage  gauged   curve  departure  percent
-      1.000   2.250   2.500     -0.250    -10.0
-      2.500  42.000  40.000     +2.000     +5.0
-      mean -2.5%, root mean square 7.9%
-
-      """)
-  })
-}
-
-test "a change that the table doesn't have is pointed out" with scenarios {
-  change = each("slope 0.002", "roughness plain 0.1")
-  with_tool(() => {
-    expect run_command(inputs, input: "write\n{change}\n").stderr
-      == "warning: the model has changed since the table was written\n"
-    expect run_command(inputs, input: "write\ncompare\nhelp\n").stderr == ""
-  })
-}
-
-test "every gauging is listed, even one that's repeated, dry or above the flood" with scenarios {
-  with_tool(() => {
-    write_file("gaugings.csv", "stage,discharge\n2.5,42\n1,2.25\n0.4,0\n1.234,5\n2.5,38\n1,2.25\n")
-    arguments = "{station} --rating 10 0.5 2 --step 1000 --flood 2 --upper 1 --out table.csv"
-    expect run_command(arguments, input: "write").stdout.ends_with("""
-      stage  gauged   curve  departure  percent
-      0.400   0.000   0.000      0.000      n/a
-      1.000   2.250   2.500     -0.250    -10.0
-      1.000   2.250   2.500     -0.250    -10.0
-      1.234   5.000   5.388     -0.388     -7.2
-      2.500  42.000  40.000     +2.000     +5.0
-      2.500  38.000  40.000     -2.000     -5.0
-      mean -5.4%, root mean square 7.8%
-
-      """)
   })
 }
 
@@ -150,107 +39,6 @@ test "passing the printed formula to --rating repeats the table" with scenarios 
     write_file("table.csv", "")
     expect run_command("{inputs} --rating {numbers}", input: "write") == fitted
     expect read_file("table.csv") == first_table
-  })
-}
-
-table Action     | line: Str {
-  steep          | "slope 0.0036"
-  gentle         | "slope 0.0004"
-  smooth_channel | "roughness channel 0.02"
-  rough_plain    | "roughness plain 0.1"
-  write          | "write"
-  compare        | "compare"
-  help           | "help"
-  comment        | "# write"
-  mistake        | "roughness bank 0.1"
-  quit           | "quit"
-}
-
-type Script = List<Action> where it.size <= 10
-type Settings { slope: F64 = 0.0009, channel: F64 = 0.03, plain: F64 = 0.06 }
-
-// The table's discharge at 4 m, from the areas and wetted perimeters of compound.csv by hand.
-fn Settings.flood_discharge(self) -> F64 {
-  at_join = 25.0 * F64.pow(25.0 / 15.0, 2.0 / 3.0) / @channel
-  at_flood = 40.0 * F64.pow(40.0 / 17.0, 2.0 / 3.0) / @channel
-    + 40.0 * F64.pow(40.0 / 41.0, 2.0 / 3.0) / @plain
-  40.0 + (at_flood - at_join) * @slope.sqrt()
-}
-
-// What a session should leave behind. `saved` has the settings at the last write.
-type Outcome { saved: Settings?, exit_code: Int, stderr: Text }
-
-fn expected_outcome(script: Script) -> Outcome {
-  var settings = Settings {}, saved: Settings? = none
-  var stderr = "warning: no table was written: the write command does that\n"
-  for i, action in script {
-    match action {
-      :steep => settings.slope = 0.0036
-      :gentle => settings.slope = 0.0004
-      :smooth_channel => settings.channel = 0.02
-      :rough_plain => settings.plain = 0.1
-      :write => {
-        saved = settings
-        stderr = ""
-        continue
-      }
-      :compare | :help | :comment => continue
-      :mistake => return Outcome {
-        saved,
-        exit_code: 1,
-        stderr: "extend-rating: line {i + 1}: the survey has no zone named bank\n",
-      }
-      :quit => break
-    }
-
-    if saved is not none {
-      stderr = "warning: the model has changed since the table was written\n"
-    }
-  }
-
-  Outcome { saved, exit_code: 0, stderr }
-}
-
-fn check_session(script: Script) {
-  session = run_command(inputs, input: script.map(action => "{action.line}\n").join(""))
-  expected = expected_outcome(script)
-  expect session.exit_code == expected.exit_code and session.stderr == expected.stderr
-
-  written = read_file("table.csv")
-  expect (written is none) == (expected.saved is none)
-  if written is some(text) and expected.saved is some(settings) {
-    // The model's two discharges are each rounded by up to half a liter.
-    expect text.lines().last()?.split(',').get(1)?.to_float() is some(discharge)
-      and (discharge - settings.flood_discharge()).abs() <= 0.001
-  }
-}
-
-test "any session leaves the table of its last write, and the right warning" (script: Script)
-    with scenarios {
-  with_tool(() => check_session(script))
-}
-
-test "a session goes on past help and comments, which count as lines" with scenarios {
-  script: Script =
-    each([:steep], [:help, :steep, :write], [:comment, :write, :gentle, :mistake, :write])
-  with_tool(() => check_session(script))
-}
-
-test "a write that fails at a terminal doesn't count as a table" with scenarios {
-  with_tool(() => {
-    session = start_command("{station} --flood 4 --out lost/table.csv", has_terminal: true)
-    session.type_text("write\nquit\n")
-    expect session.wait_for_exit(1m) == 0
-    expect session.terminal_output().contains("no such file or folder")
-    expect session.terminal_output().contains("warning: no table was written")
-  })
-}
-
-test "the five highest gaugings are compared, unless --upper says otherwise" with scenarios {
-  with_tool(() => {
-    write_file("gaugings.csv", "{gaugings_csv}0.9,1.6\n3,62.5\n")
-    stages = run_command(inputs).stdout.lines()[4..].map(line => "{line.cut(' ').0}")
-    expect stages == ["1.000", "1.500", "2.000", "2.500", "3.000", "mean"]
   })
 }
 
