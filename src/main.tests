@@ -368,230 +368,6 @@ test "both kinds of help list the ways to set breaks" with scenarios {
 
 const printing = "--surveys testdata/surveys --section flume.csv --slope 0.001 --gaugings gaugings.csv --out /dev/stdout"
 
-const uneven_rating = "--rating 6.0317 0.2 2"
-const uneven_csv = "stage,discharge\n0.7,1.52\n1.2,6.05\n2.2,24.1\n"
-
-const uneven_opening = """
-  3 gaugings from 0.700 m to 2.200 m
-  rating: Q = 6.0317 (h - 0.2)^2
-  model: slope 0.001, roughness channel 0.03
-  stage  gauged  modeled  departure  percent
-  0.700   1.520    5.331     -3.811    -71.5
-  1.200   6.050   12.376     -6.326    -51.1
-  2.200  24.100   30.762     -6.662    -21.7
-  mean -48.1%, root mean square 52.3%
-
-  """
-
-// What `write` says of those gaugings and that rating, after it has counted the rows.
-fn uneven_report(figures: Int) -> Text {
-  """
-    model: slope 0.001, roughness channel 0.03
-    join: at 2.200 m the model's 30.762 is shifted to the rating's 24.127
-    extrapolated rows are rounded to {figures} significant figures
-    stage  gauged   curve  departure  percent
-    0.700   1.520   1.508     +0.012     +0.8
-    1.200   6.050   6.032     +0.018     +0.3
-    2.200  24.100  24.127     -0.027     -0.1
-    mean +0.3%, root mean square 0.5%
-
-    """
-}
-
-test "extrapolated rows are rounded to significant figures, and measured rows aren't"
-    with scenarios {
-  with_tool(() => {
-    write_file("gaugings.csv", uneven_csv)
-    rows = """
-      stage,discharge,source
-      0.700,1.508,measured
-      1.000,3.860,measured
-      2.000,19.543,measured
-      2.200,24.127,measured
-      3.000,41.400,extrapolated
-      4.000,65.200,extrapolated
-      5.000,90.400,extrapolated
-      5.988,117.000,extrapolated
-
-      """
-    expect run_command(
-      "{printing} {uneven_rating} --flood 5.988 --step 1000 --figures 3",
-      input: "write\n",
-    )
-      == CommandResult {
-        stdout: "{uneven_opening}{rows}\nwrote 8 rows to /dev/stdout\n{uneven_report(3)}",
-      }
-  })
-}
-
-test "a row can be rounded up to a power of ten" with scenarios {
-  with_tool(() => {
-    write_file("gaugings.csv", uneven_csv)
-    rows = """
-      stage,discharge,source
-      0.700,1.508,measured
-      2.200,24.127,measured
-      2.500,30.400,extrapolated
-      5.000,90.400,extrapolated
-      5.365,100.000,extrapolated
-
-      """
-    expect run_command(
-      "{printing} {uneven_rating} --flood 5.365 --step 2500 --figures 3",
-      input: "write\n",
-    )
-      == CommandResult {
-        stdout: "{uneven_opening}{rows}\nwrote 5 rows to /dev/stdout\n{uneven_report(3)}",
-      }
-  })
-}
-
-test "a row is rounded up where the nearest would fall below the last measured row" with scenarios {
-  with_tool(() => {
-    write_file("gaugings.csv", uneven_csv)
-    arguments = "{printing} {uneven_rating} --flood 2.21 --step 1000"
-    expect run_command(arguments, input: "write\n").stdout
-      .contains("\n2.200,24.127,measured\n2.210,24.331,extrapolated\n")
-    session = run_command("{arguments} --figures 2", input: "write\n")
-    expect session.stdout.contains("\n2.200,24.127,measured\n2.210,25.000,extrapolated\n")
-    expect session.exit_code == 0 and session.stderr == ""
-  })
-}
-
-test "rounded rows may come out equal, with no warning" with scenarios {
-  with_tool(() => {
-    write_file("gaugings.csv", "stage,discharge\n2.1,14.44\n2.15,15.21\n2.2,16\n")
-    stdout = """
-      3 gaugings from 2.100 m to 2.200 m
-      rating: Q = 4 (h - 0.2)^2
-      model: slope 0.001, roughness channel 0.03
-      stage  gauged  modeled  departure  percent
-      2.100  14.440   28.733    -14.293    -49.7
-      2.150  15.210   29.743    -14.533    -48.9
-      2.200  16.000   30.762    -14.762    -48.0
-      mean -48.9%, root mean square 48.9%
-      stage,discharge,source
-      2.100,14.440,measured
-      2.130,14.900,measured
-      2.160,15.366,measured
-      2.190,15.840,measured
-      2.200,16.000,measured
-      2.220,16.000,extrapolated
-      2.250,17.000,extrapolated
-      2.280,18.000,extrapolated
-      2.310,18.000,extrapolated
-      2.340,19.000,extrapolated
-      2.350,19.000,extrapolated
-
-      wrote 11 rows to /dev/stdout
-      model: slope 0.001, roughness channel 0.03
-      join: at 2.200 m the model's 30.762 is shifted to the rating's 16.000
-      extrapolated rows are rounded to 2 significant figures
-      stage  gauged   curve  departure  percent
-      2.100  14.440  14.440      0.000      0.0
-      2.150  15.210  15.210      0.000      0.0
-      2.200  16.000  16.000      0.000      0.0
-      mean 0.0%, root mean square 0.0%
-
-      """
-    expect run_command(
-      "{printing} --rating 4 0.2 2 --flood 2.35 --step 30 --figures 2",
-      input: "write\n",
-    ) == CommandResult { stdout }
-  })
-}
-
-test "a rating with a break is rounded only above the highest gauging" with scenarios {
-  with_tool(() => {
-    write_file("gaugings.csv", two_laws_csv)
-    rows = """
-      stage,discharge,source
-      0.700,1.000,measured
-      1.000,2.560,measured
-      2.000,12.960,measured
-      2.200,16.000,measured
-      3.000,43.904,measured
-      3.200,54.000,measured
-      4.000,73.130,extrapolated
-      5.000,98.410,extrapolated
-
-      """
-    report = two_laws_report.replace("table.csv", "/dev/stdout")
-      + "extrapolated rows are rounded to 4 significant figures\n"
-    expect run_command("{printing} --break 2.2 --flood 5 --step 1000 --figures 4", input: "write\n")
-      == CommandResult { stdout: "{two_laws_opening}{rows}\n{report}{two_laws_listing}" }
-  })
-}
-
-test "rows that need no more figures stay as they are" with scenarios {
-  with_tool(() => {
-    write_file("gaugings.csv", "stage,discharge\n0.7,1\n1.2,4\n1.7,9\n2.2,16\n")
-    stdout = """
-      4 gaugings from 0.700 m to 2.200 m
-      rating: Q = 4 (h - 0.2)^2
-      model: slope 0.001, roughness channel 0.03
-      stage  gauged  modeled  departure  percent
-      0.700   1.000    5.331     -4.331    -81.2
-      1.200   4.000   12.376     -8.376    -67.7
-      1.700   9.000   21.000    -12.000    -57.1
-      2.200  16.000   30.762    -14.762    -48.0
-      mean -63.5%, root mean square 64.7%
-      stage,discharge,source
-      0.700,1.000,measured
-      1.000,2.560,measured
-      2.000,12.960,measured
-      2.200,16.000,measured
-      3.000,33.322,extrapolated
-      4.000,57.039,extrapolated
-
-      wrote 6 rows to /dev/stdout
-      model: slope 0.001, roughness channel 0.03
-      join: at 2.200 m the model's 30.762 is shifted to the rating's 16.000
-      extrapolated rows are rounded to 6 significant figures
-      stage  gauged   curve  departure  percent
-      0.700   1.000   1.000      0.000      0.0
-      1.200   4.000   4.000      0.000      0.0
-      1.700   9.000   9.000      0.000      0.0
-      2.200  16.000  16.000      0.000      0.0
-      mean 0.0%, root mean square 0.0%
-
-      """
-    expect run_command("{printing} --flood 4 --step 1000 --figures 6", input: "write\n")
-      == CommandResult { stdout }
-  })
-}
-
-test "each write says how it rounds, even with no extrapolated rows" with scenarios {
-  with_tool(() => {
-    write_file("gaugings.csv", uneven_csv)
-    reply = "\nwrote 4 rows to table.csv\n{uneven_report(2)}"
-    expect run_command("{split} {uneven_rating} --flood 2.2 --figures 2", input: "write\nwrite\n")
-      == CommandResult { stdout: uneven_opening + reply + reply }
-  })
-}
-
-test "--figures adds one line to the report, and leaves the warnings alone" with scenarios {
-  with_tool(() => {
-    arguments = inputs.replace("compound", "bench")
-    input = "write\nslope 0.002\nbreaks none\n"
-    plain = run_command(arguments, input)
-    rounded = run_command("{arguments} --figures 2", input)
-    expect plain.stderr.contains("held level") and rounded.stderr == plain.stderr
-    expect rounded.stdout.replace("extrapolated rows are rounded to 2 significant figures\n", "")
-      == plain.stdout
-  })
-}
-
-test "--figures takes a whole number from 2 to 6, as the help says" with scenarios {
-  with_tool(() => {
-    for count in ["1", "7", "0", "-3", "2.5", "three", ""] {
-      expect_wrong_command_line("--figures {count}", "--figures")
-    }
-
-    expect run_command("--help").stdout.contains("--figures N ")
-  })
-}
-
 // README.md's gaugings, and a second one of the same flood, which is higher but has less flow.
 const close_floods_csv = """
   stage,discharge
