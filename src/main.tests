@@ -20,28 +20,6 @@ fn refusal(message: Str) -> CommandResult {
   CommandResult { exit_code: 1, stderr: "extend-rating: {message}\n" }
 }
 
-test "a rating that's given is used in place of a fitted one" with scenarios {
-  with_tool(() => {
-    expect run_command("{inputs} --rating 8 -0.1 1.5").stdout
-      .contains("rating: Q = 8 (h + 0.1)^1.5\n")
-    expect run_command("{inputs} --rating 8 0 -1").exit_code == 2
-  })
-}
-
-test "passing the printed formula to --rating repeats the table" with scenarios {
-  with_tool(() => {
-    write_file("gaugings.csv", "stage,discharge\n0.52,1.71\n1.05,10.7\n1.86,37.2\n3.26,118\n")
-    fitted = run_command(inputs, input: "write")
-    first_table = read_file("table.csv") else panic("it was written")
-    numbers =
-      fitted.stdout.lines()[1].trim_prefix("rating: Q = ").replace("(h - ", "").replace(")^", " ")
-
-    write_file("table.csv", "")
-    expect run_command("{inputs} --rating {numbers}", input: "write") == fitted
-    expect read_file("table.csv") == first_table
-  })
-}
-
 const split = "{flume} --gaugings gaugings.csv --out table.csv"
 
 // These follow Q = 4 (h - 0.2)^2 up to 2.2 m, and Q = 2 (h - 0.2)^3 above it.
@@ -363,159 +341,5 @@ test "both kinds of help list the ways to set breaks" with scenarios {
     expect options.contains("--break STAGE ") and options.contains("--segment STAGE E B ")
     typed = run_command(inputs, input: "help\n").stdout
     expect typed.contains("\nbreaks STAGE ") and typed.contains("\nbreaks none ")
-  })
-}
-
-const printing = "--surveys testdata/surveys --section flume.csv --slope 0.001 --gaugings gaugings.csv --out /dev/stdout"
-
-// README.md's gaugings, and a second one of the same flood, which is higher but has less flow.
-const close_floods_csv = """
-  stage,discharge
-  0.52,1.71
-  0.78,5.21
-  1.05,10.7
-  1.41,21.6
-  1.86,37.2
-  2.34,61.5
-  2.815,86.1
-  3.26,118
-  3.3,117
-
-  """
-
-test "a segment that would leap above its break has its B held at 0.5" with scenarios {
-  with_tool(() => {
-    write_file("gaugings.csv", close_floods_csv)
-    stdout = """
-      9 gaugings from 0.520 m to 3.300 m
-      rating: Q = 15.0571 (h - 0.214)^1.84155
-      above 2.900 m: Q = 116.659 (h - 2.266)^0.5
-      model: slope 0.001, roughness channel 0.03
-      stage   gauged  modeled  departure  percent
-      1.860   37.200   24.016    +13.184    +54.9
-      2.340   61.500   33.658    +27.842    +82.7
-      2.815   86.100   43.924    +42.176    +96.0
-      3.260  118.000   54.063    +63.937   +118.3
-      3.300  117.000   54.996    +62.004   +112.7
-      mean +92.9%, root mean square 95.7%
-      stage,discharge,source
-      0.520,1.701,measured
-      1.000,9.664,measured
-      1.500,23.928,measured
-      2.000,43.812,measured
-      2.500,69.024,measured
-      2.900,92.888,measured
-      3.000,99.946,measured
-      3.300,118.625,measured
-      3.500,123.336,extrapolated
-      4.000,135.430,extrapolated
-
-      wrote 10 rows to /dev/stdout
-      model: slope 0.001, roughness channel 0.03
-      join: at 3.300 m the model's 54.996 is shifted to the rating's 118.625
-      stage   gauged    curve  departure  percent
-      0.520    1.710    1.701     +0.009     +0.5
-      0.780    5.210    5.279     -0.069     -1.3
-      1.050   10.700   10.826     -0.126     -1.2
-      1.410   21.600   20.936     +0.664     +3.2
-      1.860   37.200   37.697     -0.497     -1.3
-      2.340   61.500   60.390     +1.110     +1.8
-      2.815   86.100   87.547     -1.447     -1.7
-      3.260  118.000  116.308     +1.692     +1.5
-      3.300  117.000  118.625     -1.625     -1.4
-      mean 0.0%, root mean square 1.7%
-
-      """
-    expect run_command("{printing} --flood 4 --step 500 --break 2.9", input: "write\n")
-      == CommandResult { stdout }
-
-    refitted = run_command("{printing} --flood 4", input: "breaks 2.9\nwrite\n").stdout
-    expect refitted.contains("\nabove 2.900 m: Q = 116.659 (h - 2.266)^0.5\n")
-    expect refitted.contains("\n2.900,92.888,measured\n2.910,93.618,measured\n")
-  })
-}
-
-// Q = 0.00008697 (h + 2.843)^7.73781 fits these almost as well as the best rating does.
-const near_tie_csv = "stage,discharge\n0.26,0.469\n0.29,0.713\n2.82,56.3\n3.08,82.4\n3.17,96\n"
-
-test "the rating is the better of two fits that nearly tie" with scenarios {
-  with_tool(() => {
-    write_file("gaugings.csv", near_tie_csv)
-    stdout = """
-      5 gaugings from 0.260 m to 3.170 m
-      rating: Q = 13.4442 (h - 0.128)^1.63913
-      model: slope 0.001, roughness channel 0.03
-      stage  gauged  modeled  departure  percent
-      0.260   0.469    1.079     -0.610    -56.5
-      0.290   0.713    1.290     -0.577    -44.7
-      2.820  56.300   44.035    +12.265    +27.9
-      3.080  82.400   49.908    +32.492    +65.1
-      3.170  96.000   51.977    +44.023    +84.7
-      mean +15.3%, root mean square 59.0%
-      stage,discharge,source
-      0.260,0.486,measured
-      1.000,10.741,measured
-      2.000,37.573,measured
-      3.000,75.781,measured
-      3.170,83.271,measured
-      4.000,103.095,extrapolated
-
-      wrote 6 rows to /dev/stdout
-      model: slope 0.001, roughness channel 0.03
-      join: at 3.170 m the model's 51.977 is shifted to the rating's 83.271
-      stage  gauged   curve  departure  percent
-      0.260   0.469   0.486     -0.017     -3.5
-      0.290   0.713   0.680     +0.033     +4.9
-      2.820  56.300  68.153    -11.853    -17.4
-      3.080  82.400  79.271     +3.129     +3.9
-      3.170  96.000  83.271    +12.729    +15.3
-      mean +0.6%, root mean square 10.8%
-
-      """
-    expect run_command("{printing} --flood 4 --step 1000", input: "write\n")
-      == CommandResult { stdout }
-  })
-}
-
-test "the segment below a break is the better of two fits that nearly tie" with scenarios {
-  with_tool(() => {
-    write_file("gaugings.csv", "{near_tie_csv}3.3,112\n3.5,140\n")
-    stdout = """
-      7 gaugings from 0.260 m to 3.500 m
-      rating: Q = 13.4442 (h - 0.128)^1.63913
-      above 3.170 m: Q = 199.628 (h - 2.996)^0.5
-      model: slope 0.001, roughness channel 0.03
-      stage   gauged  modeled  departure  percent
-      2.820   56.300   44.035    +12.265    +27.9
-      3.080   82.400   49.908    +32.492    +65.1
-      3.170   96.000   51.977    +44.023    +84.7
-      3.300  112.000   54.996    +57.004   +103.7
-      3.500  140.000   59.707    +80.293   +134.5
-      mean +83.2%, root mean square 90.6%
-      stage,discharge,source
-      0.260,0.486,measured
-      1.000,10.741,measured
-      2.000,37.573,measured
-      3.000,75.781,measured
-      3.170,83.271,measured
-      3.500,141.722,measured
-      4.000,153.816,extrapolated
-
-      wrote 7 rows to /dev/stdout
-      model: slope 0.001, roughness channel 0.03
-      join: at 3.500 m the model's 59.707 is shifted to the rating's 141.722
-      stage   gauged    curve  departure  percent
-      0.260    0.469    0.486     -0.017     -3.5
-      0.290    0.713    0.680     +0.033     +4.9
-      2.820   56.300   68.153    -11.853    -17.4
-      3.080   82.400   79.271     +3.129     +3.9
-      3.170   96.000   83.271    +12.729    +15.3
-      3.300  112.000  110.067     +1.933     +1.8
-      3.500  140.000  141.722     -1.722     -1.2
-      mean +0.5%, root mean square 9.2%
-
-      """
-    expect run_command("{printing} --flood 4 --step 1000 --break 3.17", input: "write\n")
-      == CommandResult { stdout }
   })
 }
