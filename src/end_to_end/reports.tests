@@ -37,3 +37,6 @@ pub fn Report.session(self, rows: Int, out: Str = "table.csv") -> Text {
 pub fn Report.session_printing(self, csv: Str) -> Text {
   @opening() + csv + @written(csv.lines().size - 1, "/dev/stdout")
 }
+
+// The reply to `breaks`, with the blank line before it.
+pub fn Report.refitted(self) -> Text { "\n{@formulas}{@departures}" }
