@@ -1,14 +1,13 @@
 import ./gaugings { Gauging }
 import ./power_law { PowerLaw }
+import ./samples { Coefficient, Exponent, square }
 import ./units { Flow }
-
-const square = Rating(PowerLaw { coefficient: 10.0, zero_flow: 0.5, exponent: 2.0 })
 
 fn two_gaugings() -> Gaugings { Gaugings.parse("stage,discharge\n2.5,43\n1,2.4\n") }
 
 test "the model is shifted to meet the rating, whether it's above or below it" {
   base = each(Flow(5), Flow(900))
-  curve = Curve.new(square, two_gaugings(), [base, base + 0.25, base + 1])
+  curve = Curve.new(Rating(square), two_gaugings(), [base, base + 0.25, base + 1])
   expect curve.at(1) == 2.5 and curve.at(2.499) == 39.96 and curve.at(2.5) == 40
   expect curve.at(2.501) == 40.25 and curve.at(2.502) == 41
   expect not curve.covers(0.999) and not curve.covers(2.503)
@@ -19,7 +18,7 @@ test "the curve stays level until a model that falls has recovered" {
 }
 
 test "one gauging is enough for a rating that's given" {
-  curve = Curve.new(square, Gaugings.parse("stage,discharge\n1.5,11\n"), [7, 8])
+  curve = Curve.new(Rating(square), Gaugings.parse("stage,discharge\n1.5,11\n"), [7, 8])
   expect curve.at(1.5) == 10 and curve.at(1.501) == 11
 }
 
@@ -29,13 +28,17 @@ test "a discharge that's too large is refused" {
     two_gaugings(),
     [1],
   ) fails TooLarge {}
-  expect Curve.new(square, two_gaugings(), [0, Flow.units(Int.max_value())]) fails TooLarge {}
+  expect Curve.new(Rating(square), two_gaugings(), [
+    0,
+    Flow.units(Int.max_value()),
+  ]) fails TooLarge {}
 }
 
 test "a curve knows where it's held level" {
-  expect Curve.new(square, two_gaugings(), [50, 50, 51]).held_range() is none
-  expect Curve.new(square, two_gaugings(), [50, 49.999, 50]).held_range() == (2.501, 2.501)
-  expect Curve.new(square, two_gaugings(), [50, 52, 3, 53, 51, 53]).held_range() == (2.502, 2.504)
+  expect Curve.new(Rating(square), two_gaugings(), [50, 50, 51]).held_range() is none
+  expect Curve.new(Rating(square), two_gaugings(), [50, 49.999, 50]).held_range() == (2.501, 2.501)
+  expect Curve.new(Rating(square), two_gaugings(), [50, 52, 3, 53, 51, 53]).held_range()
+    == (2.502, 2.504)
 }
 
 test "a rating that falls is refused, at the first stage where it does" {
@@ -53,16 +56,14 @@ test "a rating that's level isn't refused" {
   expect Curve.new(flat, two_gaugings(), [1]) succeeds
 }
 
-type Coefficient = F64 where 1e-4 <= it <= 1e5
-type Exponent = F64 where 0.1 <= it <= 5.0
-type Millimeters = Int where -5000 <= it <= 5000
+type FromDatumMm = Int where -5000 <= it <= 5000
 
 // The proof that valid inputs give a table supposes that the rating is sound, and stops at `pow`.
 test "a rating like a river's is never refused" (
   coefficient: Coefficient,
   exponent: Exponent,
-  zero_flow: Millimeters,
-  gauged: [Millimeters; 2],
+  zero_flow: FromDatumMm,
+  gauged: [FromDatumMm; 2],
 ) {
   datum = each(0, 4_321_000)
   rating = Rating(PowerLaw { coefficient, zero_flow: F64(datum + zero_flow) / 1000.0, exponent })

@@ -1,12 +1,11 @@
 import ./gaugings { Gaugings }
 import ./rating { Rating }
+import ./samples { Coefficient, Exponent, square }
 import ./units { Meters }
 
 fn fit_rows(rows: Str) -> PowerLaw {
   PowerLaw.fit(Gaugings.parse("stage,discharge\n{rows}").by_stage)
 }
-
-const square = PowerLaw { coefficient: 10.0, zero_flow: 0.5, exponent: 2.0 }
 
 expect Rating(square).discharge(2.5) == 40
 expect Rating(square).discharge(each(0.5, -3)) == 0
@@ -15,8 +14,6 @@ expect square.formula() == "Q = 10 (h - 0.5)^2"
 expect PowerLaw { ..square, zero_flow: -0.25 }.formula() == "Q = 10 (h + 0.25)^2"
 expect six_digits(0.00123456789) == 0.00123457
 
-type Coefficient = F64 where 1e-4 <= it <= 1e5
-type Exponent = F64 where 0.1 <= it <= 5.0
 type DepthMm = Int where 1 <= it <= 30_000
 
 // The claims about measured rows call Rating.discharge, so they'd share a mistake in it.

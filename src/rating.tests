@@ -1,8 +1,10 @@
 import ./gaugings { Gauging }
+import ./samples { Coefficient, Exponent }
 import ./units { Meters }
 
-const square = PowerLaw { coefficient: 4.0, zero_flow: 0.2, exponent: 2.0 }
-const cube = Shape { above: 2.2, zero_flow: 0.2, exponent: 3.0 }
+// Q = 4 (h - 0.2)^2 up to 2.2 m, and Q = 2 (h - 0.2)^3 above it.
+const lower_law = PowerLaw { coefficient: 4.0, zero_flow: 0.2, exponent: 2.0 }
+const upper_shape = Shape { above: 2.2, zero_flow: 0.2, exponent: 3.0 }
 
 fn gauged_to(highest: Stage) -> Gaugings {
   Gaugings.of([Gauging { stage: highest, discharge: 1.0 }])
@@ -12,7 +14,7 @@ fn given(lowest: PowerLaw, shapes: [Shape]) -> Rating { Rating.given(lowest, sha
 
 test "each segment's C is settled by the one below, whatever order they're given in" {
   line = Shape { above: 3.2, zero_flow: -3.8, exponent: 1.0 }
-  rating = given(square, each([cube, line], [line, cube]))
+  rating = given(lower_law, each([upper_shape, line], [line, upper_shape]))
   expect rating.formulas() == """
     rating: Q = 4 (h - 0.2)^2
     above 2.200 m: Q = 2 (h - 0.2)^3
@@ -33,36 +35,43 @@ test "a segment starts from a discharge that's too small to print" {
 }
 
 test "a segment that's given may have a B below 0.5" {
-  expect given(square, [Shape { above: 2.2, zero_flow: 2.1, exponent: 0.25 }]).discharge(3.7) == 32
+  expect given(lower_law, [Shape { above: 2.2, zero_flow: 2.1, exponent: 0.25 }]).discharge(3.7)
+    == 32
 }
 
 test "a break has to be below the highest gauging" {
-  expect Rating.given(square, [cube], gauged_to(2.201)) succeeds
-  expect Rating.given(square, [cube], gauged_to(2.2)) fails BadBreak.not_below_highest(2.2, 2.2)
-  expect given(square, [Shape { ..cube, above: 10 }, cube]) fails BadBreak.not_below_highest(10, 9)
+  expect Rating.given(lower_law, [upper_shape], gauged_to(2.201)) succeeds
+  expect Rating.given(lower_law, [upper_shape], gauged_to(2.2)) fails BadBreak.not_below_highest(
+    2.2,
+    2.2,
+  )
+  expect given(lower_law, [
+    Shape { ..upper_shape, above: 10 },
+    upper_shape,
+  ]) fails BadBreak.not_below_highest(10, 9)
 }
 
 test "a break needs flow" {
   shape = Shape { above: 0.2, zero_flow: -1.0, exponent: 1.0 }
-  expect given(square, [shape]) fails BadBreak.no_flow(0.2)
-  expect given(square, [Shape { ..shape, above: -0.5 }, cube]) fails BadBreak.no_flow(-0.5)
-  expect given(square, [Shape { ..shape, above: 0.201 }]) succeeds
+  expect given(lower_law, [shape]) fails BadBreak.no_flow(0.2)
+  expect given(lower_law, [Shape { ..shape, above: -0.5 }, upper_shape]) fails BadBreak.no_flow(
+    -0.5
+  )
+  expect given(lower_law, [Shape { ..shape, above: 0.201 }]) succeeds
 }
 
 test "a C that no float can hold is refused" {
   steep = Shape { above: 2.2, zero_flow: each(2.199, -1000.0), exponent: 200.0 }
-  expect given(square, [steep]) fails BadBreak.coefficient_out_of_range(2.2)
-  expect given(PowerLaw { ..square, exponent: 2000.0 }, [
-    cube,
+  expect given(lower_law, [steep]) fails BadBreak.coefficient_out_of_range(2.2)
+  expect given(PowerLaw { ..lower_law, exponent: 2000.0 }, [
+    upper_shape,
   ]) fails BadBreak.coefficient_out_of_range(2.2)
 }
 
-type Coefficient = F64 where 1e-4 <= it <= 1e5
-type Exponent = F64 where 0.1 <= it <= 5.0
-type Millimeters = Int where 1 <= it <= 1500
+type DistanceMm = Int where 1 <= it <= 1500
 
 // A segment, by how far its break is above the one before, and its E below that break.
-type Drawn { rise: Millimeters, depth: Millimeters, exponent: Exponent }
+type Drawn { rise: DistanceMm, depth: DistanceMm, exponent: Exponent }
 type Stack = List<Drawn> where it.size <= 4
 
 fn draw_rating(datum: Int, coefficient: Coefficient, exponent: Exponent, stack: Stack) -> Rating {
@@ -123,43 +132,45 @@ fn fit_rows(rows: Str, breaks: Breaks) -> Rating {
   Rating.fit(Gaugings.parse("stage,discharge\n{rows}"), breaks)
 }
 
-const square_rows = "0.7,1\n1.2,4\n1.7,9\n"
-const cube_rows = "2.7,31.25\n3.2,54\n"
+// These follow `lower_law` and `upper_shape`.
+const lower_rows = "0.7,1\n1.2,4\n1.7,9\n"
+const upper_rows = "2.7,31.25\n3.2,54\n"
 
 test "a gauging at a break belongs to the segment below" {
-  expect fit_rows("0.7,1\n1.2,4\n2.2,16\n{cube_rows}", [2.2]) == given(square, [cube])
-  expect fit_rows("{square_rows}2.2,16\n3.2,54\n", [2.2]) fails BadBreak.unfit_above(
+  expect fit_rows("0.7,1\n1.2,4\n2.2,16\n{upper_rows}", [2.2]) == given(lower_law, [upper_shape])
+  expect fit_rows("{lower_rows}2.2,16\n3.2,54\n", [2.2]) fails BadBreak.unfit_above(
     2.2,
     :too_few_stages,
   )
 
   line = Shape { above: 3.2, zero_flow: 2.2, exponent: 1.0 }
-  expect fit_rows("{square_rows}{cube_rows}4.2,108\n5.2,162\n", [3.2, 2.2])
-    == given(square, [cube, line])
+  expect fit_rows("{lower_rows}{upper_rows}4.2,108\n5.2,162\n", [3.2, 2.2])
+    == given(lower_law, [upper_shape, line])
 }
 
 test "a dry gauging isn't fitted, even at the top of a segment" {
-  expect fit_rows("{square_rows}2.2,0\n2.3,0\n{cube_rows}", [2.2]) == given(square, [cube])
+  expect fit_rows("{lower_rows}2.2,0\n2.3,0\n{upper_rows}", [2.2])
+    == given(lower_law, [upper_shape])
 }
 
 test "a segment that can't be fitted is named by the break below it, or else the one above" {
-  rows = square_rows + cube_rows
+  rows = lower_rows + upper_rows
   expect fit_rows(rows, [2.2, 0.5]) fails BadBreak.unfit_below(0.5, :too_few_stages)
   expect fit_rows(rows, [2.2, 1.699]) fails BadBreak.unfit_below(1.699, :too_few_stages)
   expect fit_rows(rows, [2.2, 2.1]) fails BadBreak.unfit_above(2.1, :too_few_stages)
   expect fit_rows("{rows}4,90\n", [3.5, 2.2]) fails BadBreak.unfit_above(3.5, :too_few_stages)
-  expect fit_rows("1,9\n1.5,5\n2,1\n{cube_rows}", [2.2]) fails BadBreak.unfit_below(
+  expect fit_rows("1,9\n1.5,5\n2,1\n{upper_rows}", [2.2]) fails BadBreak.unfit_below(
     2.2,
     :not_rising,
   )
-  expect fit_rows("{square_rows}3,12\n4,15\n", [2.2]) fails BadBreak.unfit_above(2.2, :not_rising)
+  expect fit_rows("{lower_rows}3,12\n4,15\n", [2.2]) fails BadBreak.unfit_above(2.2, :not_rising)
 }
 
 type Scatter = F64 where 0.8 <= it <= 1.25
 
 test "the printed numbers repeat a fitted rating, and no segment depends on higher gaugings" (
   scatter: [Scatter; 12],
-  offsets: [Millimeters; 2],
+  offsets: [DistanceMm; 2],
 ) {
   datum = each(-2000, 4_321_000)
   gauged = List.filled_by(12, i => Gauging {

@@ -19,7 +19,8 @@ fn open_survey(survey: Survey, slope: Slope) -> Model {
   Model.open(grants.readable("testdata/surveys"), "{survey.name}.csv", slope)
 }
 
-const square = Rating(PowerLaw { coefficient: 10.0, zero_flow: 0.0, exponent: 2.0 })
+// Q = 10 h^2
+const rating_from_datum = Rating(PowerLaw { coefficient: 10.0, zero_flow: 0.0, exponent: 2.0 })
 
 // A row as a reader of the file sees it, in millimeters and liters per second.
 type Printed { stage: Int, discharge: Int, source: Text }
@@ -50,7 +51,9 @@ test "the written table matches a plain reading of the rules" (
   flood = lowest + Sim.below(survey.top_mm - lowest + 1)
   modeled = model.discharges(List.filled_by(survey.top_mm + 1, mm => F64(mm) / 1000.0))
   gaugings = Gaugings.of(gauged.map(mm => Gauging { stage: Meters.units(mm), discharge: 1.0 }))
-  rows = read_back(Trial.new(model, gaugings, square, Meters.units(flood)).extend(step).stage_table)
+  rows = read_back(
+    Trial.new(model, gaugings, rating_from_datum, Meters.units(flood)).extend(step).stage_table
+  )
 
   stages = List.filled_by(flood - lowest + 1, i => lowest + i)
   expect rows.map(row => row.stage)
@@ -79,7 +82,7 @@ test "rounding leaves measured rows alone, and moves others as little as it can 
   figures: Figures,
 ) {
   gaugings = Gaugings.of(gauged.map(mm => Gauging { stage: Meters.units(mm), discharge: 1.0 }))
-  trial = Trial.new(open_survey(survey, slope), gaugings, square, 5)
+  trial = Trial.new(open_survey(survey, slope), gaugings, rating_from_datum, 5)
   step = each(1, 250)
   plain = read_back(trial.extend(step).stage_table)
   rounded = read_back(trial.extend(step, figures).stage_table)
@@ -103,14 +106,14 @@ test "rounding leaves measured rows alone, and moves others as little as it can 
 
 test "a flood can reach the very top of a survey" {
   gaugings = Gaugings.of([Gauging { stage: 1, discharge: 10.0 }])
-  trial = Trial.new(open_survey(:uneven, 0.001), gaugings, square, 5.2)
+  trial = Trial.new(open_survey(:uneven, 0.001), gaugings, rating_from_datum, 5.2)
   expect trial.extend(10).stage_table.rows.last()?.stage == 5.2
 }
 
 test "the model's largest discharge is finite, and is refused as too large to write" {
   model = Model.open(grants.readable("testdata/surveys"), "vast.csv", 1.0)
   gaugings = Gaugings.of([Gauging { stage: 10_000, discharge: 10.0 }])
-  expect Trial.new(model, gaugings, square, 10_000).extend(10) fails TooLarge {}
+  expect Trial.new(model, gaugings, rating_from_datum, 10_000).extend(10) fails TooLarge {}
 }
 
 test "the survey's bed and top are compared with stages to the millimeter" {
@@ -122,12 +125,17 @@ test "the survey's bed and top are compared with stages to the millimeter" {
 
 fn upland_trial(gauged: Stage, flood: Stage) -> Trial {
   model = Model.open(grants.readable("testdata/surveys"), "upland.csv", 0.001)
-  Trial.new(model, Gaugings.of([Gauging { stage: gauged, discharge: 1.0 }]), square, flood)
+  Trial.new(
+    model,
+    Gaugings.of([Gauging { stage: gauged, discharge: 1.0 }]),
+    rating_from_datum,
+    flood,
+  )
 }
 
 test "a rating that's fitted again, but is too large to list, isn't kept" {
   gaugings = Gaugings.parse("stage,discharge\n1,1\n2,4\n3,9\n4,1e16\n5,1e20\n")
-  var trial = Trial.new(open_survey(:compound, 0.001), gaugings, square, 5)
+  var trial = Trial.new(open_survey(:compound, 0.001), gaugings, rating_from_datum, 5)
   expect trial.refit([3]) fails TooLarge {}
-  expect trial.rating == square
+  expect trial.rating == rating_from_datum
 }
