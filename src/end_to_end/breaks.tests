@@ -163,6 +163,33 @@ test "breaks fits the rating again, and breaks none goes back to one power law" 
   })
 }
 
+test "breaks can hold one segment's B, and the flood may be within the segment above"
+    with scenarios {
+  low_water = "0.52,1.71\n0.78,5.21\n1.05,10.7\n1.41,21.6\n1.86,37.2\n2.34,61.5\n2.815,86.1\n"
+  with_gaugings("stage,discharge\n{low_water}3.26,118\n3.3,117\n3.8,171\n4.2,236\n", () => {
+    rows = """
+      stage,discharge,source
+      0.520,1.701,measured
+      1.000,9.664,measured
+      2.000,43.812,measured
+      2.900,92.888,measured
+      3.000,99.946,measured
+      3.400,124.229,measured
+      3.750,165.471,measured
+
+      """
+    report = saved_report("two_breaks")
+    unbroken = Report { ..report, formulas: "rating: Q = 13.4689 (h - 0.168)^1.96265\n" }
+    stdout =
+      unbroken.opening() + report.refitted() + rows + report.written(rows: 7, out: "/dev/stdout")
+    expect flume.run(
+      "--flood 3.75 --step 1000 --upper 1",
+      "breaks 3.4 2.9\nwrite\n",
+      out: "/dev/stdout",
+    ) == CommandResult { stdout }
+  })
+}
+
 test "breaks replaces all of the breaks, keeps the model and saves nothing" with scenarios {
   with_gaugings(three_controls_gaugings, () => {
     settings = "slope 0.002\nroughness channel 0.04\n"

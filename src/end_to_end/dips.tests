@@ -12,13 +12,38 @@ const bench = Site { survey: "bench.csv" }
 // It drops just above 2 m, and again above 3.5 m.
 const terraces = Site { survey: "terraces.csv" }
 
+const held_warning = "warning: the model's discharge falls between 3.001 m and 3.395 m, so the table is held level where it does\n"
+
 test "where the model's discharge falls, the table stays level and says so" with scenarios {
   with_gaugings(exact_gaugings, () => {
     session = Site { ..bench, slope: 0.0009 }.run("--flood 4 --step 250", "write")
-    expect session.stderr
-      == "warning: the model's discharge falls between 3.001 m and 3.395 m, so the table is held level where it does\n"
+    expect session.stderr == held_warning
     expect read_file("table.csv") is some(rows)
       and rows.contains("3.000,50.474,extrapolated\n3.250,50.474,extrapolated\n3.500,58.")
+  })
+}
+
+test "a table that's held level rises again once the model has recovered" with scenarios {
+  with_gaugings("stage,discharge\n2,27.2\n2.5,37.4\n", () => {
+    rows = """
+      stage,discharge,source
+      2.000,26.870,measured
+      2.200,31.000,measured
+      2.400,35.322,measured
+      2.500,37.552,measured
+      2.600,39.707,extrapolated
+      2.800,44.099,extrapolated
+      3.000,48.592,extrapolated
+      3.200,48.592,extrapolated
+      3.400,48.917,extrapolated
+      3.600,65.801,extrapolated
+
+      """
+    expect bench.run("--rating 9.5 0 1.5 --flood 3.6 --step 200", "write\n", out: "/dev/stdout")
+      == CommandResult {
+        stdout: saved_report("below_bench").session_printing(rows),
+        stderr: held_warning,
+      }
   })
 }
 

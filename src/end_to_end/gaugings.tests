@@ -78,6 +78,20 @@ test "an earlier table's extrapolated rows are refused as gaugings" with scenari
   })
 }
 
+test "of an extrapolated row and one that can't be read, the higher is named" with scenarios {
+  rows = "wading,1,9.3,\nboat,2,27.2,extrapolated\nboat,3,-48.6,\n"
+  with_gaugings("source,stage,discharge,source\n{rows}", () => {
+    expect flume.run("--flood 5", "write\n") == extrapolated_refusal(3)
+
+    write_file(
+      "gaugings.csv",
+      "stage,discharge,source\n1,9.3,wading\n2,-27.2,boat\n3,48.6,extrapolated\n",
+    )
+    expect flume.run("--flood 5", "write\n")
+      == refusal("gaugings.csv: discharge: a discharge can't be negative, on line 3")
+  })
+}
+
 type ExtensionMm = Int where 0 <= it <= 700
 
 test "a table that's given as gaugings never moves the highest gauging up" (above_join: ExtensionMm)

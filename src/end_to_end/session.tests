@@ -1,6 +1,7 @@
 // A session's commands, what they print, and the table and the warning that it leaves.
 import server/scenarios { CommandResult, read_file, start_command }
-import ./tool { compound, exact_gaugings, with_gaugings }
+import ./reports { saved_report }
+import ./tool { Site, compound, exact_gaugings, flume, flume_gaugings, refusal, with_gaugings }
 
 test "the upper gaugings are compared with the model" with scenarios {
   with_gaugings(exact_gaugings, () => {
@@ -74,6 +75,40 @@ test "the table is written from the latest settings, and the departures are list
   })
 }
 
+test "a whole session replies to each command in turn, until quit" with scenarios {
+  with_gaugings("stage,discharge\n0.6,4.9\n1.1,12.3\n1.8,25.6\n2.4,40.1\n2.9,52\n", () => {
+    script = "slope 0.0013  # from the flood marks\n\nroughness plain 0.08\ncompare\nwrite\nquit\nslope 5\n"
+
+    // The plain is dry at these stages, so its roughness doesn't change them.
+    listing = """
+      stage  gauged  modeled  departure  percent
+      2.400  40.100   39.813     +0.287     +0.7
+      2.900  52.000   52.249     -0.249     -0.5
+      mean +0.1%, root mean square 0.6%
+
+      """
+    replies = ["0.06", "0.08", "0.08"]
+      .map(plain => "\nmodel: slope 0.0013, roughness channel 0.03, plain {plain}\n{listing}")
+      .join("")
+    rows = """
+      stage,discharge,source
+      0.600,4.898,measured
+      1.000,10.657,measured
+      2.000,30.140,measured
+      2.900,52.409,measured
+      3.000,54.984,extrapolated
+      4.000,102.939,extrapolated
+      4.500,136.246,extrapolated
+
+      """
+    report = saved_report("five_gaugings")
+    stdout = report.opening() + replies + rows + report.written(rows: 7, out: "/dev/stdout")
+    site = Site { ..compound, slope: 0.001 }
+    expect site.run("--flood 4.5 --step 1000 --upper 2", script, out: "/dev/stdout")
+      == CommandResult { stdout }
+  })
+}
+
 test "every gauging is listed, even one that's repeated, dry or above the flood" with scenarios {
   with_gaugings("stage,discharge\n2.5,42\n1,2.25\n0.4,0\n1.234,5\n2.5,38\n1,2.25\n", () => {
     session = compound.run("--rating 10 0.5 2 --flood 2 --step 1000 --upper 1", "write")
@@ -105,6 +140,17 @@ test "a mistake ends a script before it can write a table" with scenarios {
     session = compound.run("--flood 4", "compare\nroughness bank 0.1\nwrite\n")
     expect session.exit_code == 1 and read_file("table.csv") is none
     expect session.stderr == "extend-rating: line 2: the survey has no zone named bank\n"
+  })
+}
+
+test "a mistake prints no reply, and its line counts the comments above it" with scenarios {
+  with_gaugings(flume_gaugings, () => {
+    script = "# the banks first\nroughness bank 0.1\nwrite\n"
+    expect flume.run("--rating 9.5 0 1.5 --flood 5 --step 1000", script, out: "/dev/stdout")
+      == CommandResult {
+        ..refusal("line 2: the survey has no zone named bank"),
+        stdout: saved_report("flume").opening(),
+      }
   })
 }
 

@@ -35,6 +35,12 @@ test "a wall in a zone of its own is refused, with the first such zone's line" w
   })
 }
 
+test "a zone with no width is named before a mistake below its end" with scenarios {
+  with_gaugings(flume_gaugings, () => {
+    expect_damaged("wall_above_error.csv", "the zone that starts here has no width, on line 5")
+  })
+}
+
 test "a survey that doesn't span the highest gauging is refused" with scenarios {
   with_gaugings("stage,discharge\n-2,1\n-1,4\n0,9\n", () => {
     expect compound.run("--flood 4") == refusal(
@@ -58,5 +64,12 @@ test "a flood stage can be anywhere from the lowest gauging to the top of the su
     expect compound.run("--flood 5.001")
       == refusal("both ends of the survey have to reach 5.001 m, but one is at 5 m")
     expect compound.run("--flood 4.0005").exit_code == 2
+  })
+}
+
+test "a flood is refused a millimeter above the lower end of the survey" with scenarios {
+  with_gaugings(flume_gaugings, () => {
+    expect Site { survey: "low_bank.csv" }.run("--flood 4.501", "write\n")
+      == refusal("both ends of the survey have to reach 4.501 m, but one is at 4.5 m")
   })
 }
