@@ -181,3 +181,29 @@ test "every row is counted, unless one is extrapolated, and then the first at fa
 
   expect bad_line is none and gaugings.by_stage.size == rest.size + 1
 }
+
+test "a mistake in the header is named before any in a row" {
+  rows = each("1,2,extrapolated,4", "1,-2,,4", "1,2")
+  expect Gaugings.parse("\nstage,discharge,source,stage\n{rows}\n") fails csv.ParseError {
+    line: 2,
+    kind: :duplicate_column,
+  }
+
+  expect Gaugings.parse("\nstage,flow,source,note\n{rows}\n") fails csv.RecordError { line: 2, .. }
+}
+
+test "on one line, broken CSV is named first, and then an extrapolated row" {
+  header = "stage,discharge,source"
+  expect Gaugings.parse("{header}\n1,2,extrapolated,4,6\" meter\n") fails csv.ParseError {
+    line: 2,
+    kind: :bare_quote,
+  }
+
+  row = each("1,-2,extrapolated", "1,2,extrapolated,4")
+  expect Gaugings.parse("{header}\n{row}\n") fails Extrapolated { line: 2 }
+}
+
+test "a row that can't be read is named before broken CSV below it, or a dry highest gauging" {
+  below = each("2,6\" meter", "2,0")
+  expect Gaugings.parse("stage,discharge\n1,-2\n{below}\n") fails csv.RecordError { line: 2, .. }
+}

@@ -78,7 +78,7 @@ test "an earlier table's extrapolated rows are refused as gaugings" with scenari
   })
 }
 
-test "of an extrapolated row and one that can't be read, the higher is named" with scenarios {
+test "of an extrapolated row and one that can't be read, the first is named" with scenarios {
   rows = "wading,1,9.3,\nboat,2,27.2,extrapolated\nboat,3,-48.6,\n"
   with_gaugings("source,stage,discharge,source\n{rows}", () => {
     expect flume.run("--flood 5", "write\n") == extrapolated_refusal(3)
