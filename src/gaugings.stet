@@ -51,7 +51,11 @@ pub fn Gaugings.of(gaugings: [Gauging]) -> Gaugings {
 }
 
 // Reads CSV that has the columns `stage` and `discharge`. It ignores any others, except to refuse a
-// table's extrapolated rows.
+// table's extrapolated rows. Of several mistakes, it names the one that comes first in this list:
+// 1. A quoted cell that runs over a line break, wherever it is.
+// 2. A mistake in the header.
+// 3. The first row that's marked as extrapolated or can't be decoded.
+// 4. No gaugings, or no flow at the highest.
 pub fn Gaugings.parse(text: Str) -> Gaugings {
   claim if succeeds {
     any csv.decode_with<Gauging>(from) returned rows {
@@ -60,21 +64,20 @@ pub fn Gaugings.parse(text: Str) -> Gaugings {
   }
 
   refuse_open_quote(text)
-  refuse_repeated_column(text)
-  options = csv.Options { header_rules: csv.HeaderRules { duplicate_names: :first } }
-  records = csv.RecordOptions { trim_cells: true }
-  rows = csv.decode_with<Gauging>(text, options, records: records) catch e {
-    // An extrapolated row may come before this mistake.
-    refuse_extrapolated(text, last_line: match e {
-      csv.ParseError(error) => error.line
-      csv.RecordError(error) => error.line
-    })
+  var reader = csv.reader(text, ',')
+  headings = read_header(edit reader)
 
-    fail e
+  // The decoder's mistake waits until the rows down to its line, and that row too, are checked.
+  decoded = decode(text)
+  while decoded.got_past(reader.line) and reader.next() {
+    if is_extrapolated(reader.row, headings) { fail Extrapolated { line: reader.line } }
   }
 
-  refuse_extrapolated(text)
-  Gaugings.of(rows)
+  match decoded {
+    :gaugings(rows) => Gaugings.of(rows)
+    :bad_row(mistake) => fail mistake
+    :bad_cell(mistake) => fail mistake
+  }
 }
 
 pub data OpenQuote { line: Int }
@@ -93,14 +96,40 @@ fn refuse_open_quote(text: Str) {
   }
 }
 
-// Only columns that are ignored may share a name.
-fn refuse_repeated_column(text: Str) {
-  var header = csv.reader(text, ',')
-  if not header.next() { return }
+// Returns the trimmed headings. Only columns that are ignored may share one.
+fn read_header(edit reader: csv.Reader) -> List<Text> {
+  if not reader.next() { return [] }
+  headings: List<Text> = reader.row.map(heading => heading.trim())
   for name in csv.column_names<Gauging>() {
-    if header.row.count(heading => heading.trim() == name) > 1 {
-      fail csv.ParseError { line: header.line, kind: :duplicate_column }
+    if headings.count(heading => heading == name) > 1 {
+      fail csv.ParseError { line: reader.line, kind: :duplicate_column }
     }
+  }
+
+  headings
+}
+
+// All of a text's gaugings, or the mistake at which decoding stopped.
+type Decoded = gaugings(List<Gauging>) | bad_row(csv.ParseError) | bad_cell(csv.RecordError)
+
+fn decode(text: Str) -> Decoded {
+  options = csv.Options { header_rules: csv.HeaderRules { duplicate_names: :first } }
+  records = csv.RecordOptions { trim_cells: true }
+  rows = csv.decode_with<Gauging>(text, options, records: records) catch e {
+    return match e {
+      csv.ParseError(mistake) => :bad_row(mistake)
+      csv.RecordError(mistake) => :bad_cell(mistake)
+    }
+  }
+
+  :gaugings(rows)
+}
+
+fn Decoded.got_past(self, line: Int) -> Bool {
+  match self {
+    :gaugings(_) => true
+    :bad_row(mistake) => line < mistake.line
+    :bad_cell(mistake) => line < mistake.line
   }
 }
 
@@ -112,17 +141,10 @@ Extrapolated is Shown {
   }
 }
 
-// Several columns may be headed `source`.
-fn refuse_extrapolated(text: Str, last_line: Int = Int.max_value()) {
-  var reader = csv.reader(text, ',')
-  if not reader.next() { return }
-  is_source = reader.row.map(heading => heading.trim() == "source")
-  while reader.line < last_line and reader.next() {
-    for i, cell in reader.row {
-      if is_source.get(i) == true and cell.trim() == "extrapolated" {
-        fail Extrapolated { line: reader.line }
-      }
-    }
+// Several columns may be headed `source`, and a row may have more cells than there are headings.
+fn is_extrapolated(row: [Text], headings: [Text]) -> Bool {
+  any i, cell in row {
+    headings.get(i) == "source" and cell.trim() == "extrapolated"
   }
 }
 
