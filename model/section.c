@@ -12,7 +12,8 @@ static const char *const column_names[COLUMN_COUNT] = {"offset", "elevation", "z
 static const char byte_order_mark[] = "\xef\xbb\xbf";
 static const char name_characters[] = "abcdefghijklmnopqrstuvwxyzABCDEFGHIJKLMNOPQRSTUVWXYZ0123456789_-";
 
-// Functions here that return a string return the reason for a refusal, or NULL if all is well.
+// Functions here that return a string return the reason for a refusal, or NULL if all is well. A
+// SectionError has a NULL reason in the same case.
 
 static void *resize(void *memory, size_t size) {
   void *resized = realloc(memory, size);
@@ -55,10 +56,40 @@ static bool is_spreadsheet_error(const char *cell) {
   return *cell == '#' && !strpbrk(cell, " \t") && strchr("!?", cell[strlen(cell) - 1]);
 }
 
-// Cells that are left off the end of a line are empty.
-static const char *split_cells(char *line, const char *cells[COLUMN_COUNT]) {
-  for (int column = 0; column < COLUMN_COUNT; column++) cells[column] = line ? next_piece(&line, ',') : "";
-  return line ? "there are more than four cells" : NULL;
+// Goes through a survey's rows, which are its lines that aren't blank or comments.
+typedef struct {
+  char *rest;  // The lines below the current row, or NULL if there are none.
+  size_t line;
+  const char *cells[COLUMN_COUNT];
+  bool has_extra_cells, has_ended;
+} Reader;
+
+static Reader start_reading(char *text) {
+  size_t mark_size = strlen(byte_order_mark);
+  return (Reader){.rest = strncmp(text, byte_order_mark, mark_size) == 0 ? text + mark_size : text};
+}
+
+static bool is_comment(const char *first_cell) { return *first_cell == '#' && !is_spreadsheet_error(first_cell); }
+
+// Returns false if there are no more rows. Cells that are left off the end of a line are empty.
+static bool next_row(Reader *reader) {
+  while (reader->rest) {
+    char *line = next_piece(&reader->rest, '\n');
+    reader->line++;
+    if (*line == '\0') continue;
+
+    for (int column = 0; column < COLUMN_COUNT; column++) reader->cells[column] = line ? next_piece(&line, ',') : "";
+    reader->has_extra_cells = line != NULL;
+    if (!is_comment(reader->cells[OFFSET])) return true;
+  }
+  reader->has_ended = true;
+  return false;
+}
+
+// These are refused in any row, even the header.
+static const char *check_row(const Reader *reader) {
+  if (is_spreadsheet_error(reader->cells[OFFSET])) return "a spreadsheet's error is in place of an offset";
+  return reader->has_extra_cells ? "there are more than four cells" : NULL;
 }
 
 static const char *check_header(const char *cells[COLUMN_COUNT]) {
@@ -110,45 +141,56 @@ static const char *add_point(Section *section, const char *cells[COLUMN_COUNT]) 
   return NULL;
 }
 
-static SectionError parse_survey(Section *section) {
-  // Each line adds at most one point and one zone.
+static const SectionError no_error = {NULL, 0};
+
+// A survey with no rows at all is left to be refused for its lack of points.
+static SectionError read_header(Reader *reader) {
+  if (!next_row(reader)) return no_error;
+  const char *reason = check_row(reader);
+  if (!reason) reason = check_header(reader->cells);
+  return (SectionError){reason, reader->line};
+}
+
+// Adds the next point, or finds that the survey has ended.
+static SectionError read_point(Section *section, Reader *reader) {
+  if (!next_row(reader)) {
+    return section->point_count < 3 ? (SectionError){"a survey needs at least three points", 0} : no_error;
+  }
+  const char *reason = check_row(reader);
+  if (!reason) reason = add_point(section, reader->cells);
+  return (SectionError){reason, reader->line};
+}
+
+// The latest point has started a zone. Reads on to where that ends, which is the first point of the
+// next zone, or else the last of the survey.
+static SectionError finish_zone(Section *section, Reader *reader) {
+  size_t zone_count = section->zone_count, start_line = reader->line;
+  double start = last_offset(section);
+  while (section->zone_count == zone_count && !reader->has_ended) {
+    SectionError error = read_point(section, reader);
+    if (error.reason) return error;
+  }
+
+  // A zone with no width holds no water, so its ground would slow none.
+  if (last_offset(section) == start) return (SectionError){"the zone that starts here has no width", start_line};
+  return no_error;
+}
+
+// Each line adds at most one point and one zone.
+static void make_room(Section *section) {
   size_t line_count = 1;
   for (const char *c = section->text; *c; c++) line_count += *c == '\n';
   section->points = resize(NULL, line_count * sizeof *section->points);
   section->zones = resize(NULL, line_count * sizeof *section->zones);
+}
 
-  char *rest = section->text;
-  if (strncmp(rest, byte_order_mark, strlen(byte_order_mark)) == 0) rest += strlen(byte_order_mark);
-
-  // A zone with no width holds no water, so its ground would slow none.
-  SectionError no_width = {"the zone that starts here has no width", 0};
-  double zone_start = 0;
-
-  bool has_header = false;
-  for (size_t line_number = 1; rest; line_number++) {
-    char *line = next_piece(&rest, '\n');
-    if (*line == '\0') continue;
-
-    const char *cells[COLUMN_COUNT];
-    const char *reason = split_cells(line, cells);
-    if (is_spreadsheet_error(cells[OFFSET])) reason = "a spreadsheet's error is in place of an offset";
-    else if (*cells[OFFSET] == '#') continue;
-
-    size_t earlier_zones = section->zone_count;
-    if (!reason) reason = has_header ? add_point(section, cells) : check_header(cells);
-    if (reason) return (SectionError){reason, line_number};
-    has_header = true;
-
-    if (section->zone_count > earlier_zones) {
-      if (earlier_zones > 0 && last_offset(section) == zone_start) return no_width;
-      zone_start = last_offset(section);
-      no_width.line = line_number;
-    }
-  }
-
-  if (section->point_count < 3) return (SectionError){"a survey needs at least three points", 0};
-  if (last_offset(section) == zone_start) return no_width;
-  return (SectionError){NULL, 0};
+static SectionError parse_survey(Section *section) {
+  make_room(section);
+  Reader reader = start_reading(section->text);
+  SectionError error = read_header(&reader);
+  if (!error.reason) error = read_point(section, &reader);
+  while (!error.reason && !reader.has_ended) error = finish_zone(section, &reader);
+  return error;
 }
 
 bool section_load(Section *section, const char *path, SectionError *error) {
