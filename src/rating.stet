@@ -1,7 +1,8 @@
 // The rating, which gives the discharge up to the highest gauging. It's split at stages called
 // breaks, and has a power law for each segment.
+import ./fit { FitError, fit_law, fit_through }
 import ./gaugings { Gaugings }
-import ./power_law { Finite, FitError, Positive, PowerLaw, fit_through, six_digits }
+import ./power_law { Finite, Positive, PowerLaw, six_digits }
 import ./units { Discharge, Stage, rounded_discharge }
 
 // A segment above a break, without the coefficient, which the segment below it settles.
@@ -111,9 +112,9 @@ pub fn Rating.fit(gaugings: Gaugings, breaks: Breaks) -> Rating {
   }
 
   rising = breaks.sorted()
-  first = rising.first() else return Rating(PowerLaw.fit(gaugings.by_stage))
+  first = rising.first() else return Rating(fit_law(gaugings.by_stage))
   refuse_high_break(rising, gaugings.highest())
-  lowest = PowerLaw.fit(gaugings.up_to(first)) catch e { fail BadBreak.unfit_below(first, e) }
+  lowest = fit_law(gaugings.up_to(first)) catch e { fail BadBreak.unfit_below(first, e) }
   var rating = Rating(lowest)
   for i, above in rising {
     own = gaugings.between(above, rising.get(i + 1) else gaugings.highest())

@@ -183,7 +183,7 @@ test "the printed numbers repeat a fitted rating, and no segment depends on high
     Meters.units(datum + 4499 + offsets[0]),
   ]
   rating = Rating.fit(Gaugings.of(gauged), breaks)
-  expect rating.lowest == PowerLaw.fit(gauged[..4])
+  expect rating.lowest == fit_law(gauged[..4])
   expect rating.higher[..1] == Rating.fit(Gaugings.of(gauged[..8]), [breaks[1]]).higher
 
   // A line then ends in C, E and B, and a higher one starts with its break.
