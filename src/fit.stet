@@ -1,6 +1,6 @@
 // Fits power laws to gaugings.
 import ./gaugings { Gauging }
-import ./power_law { Finite, Positive, PowerLaw, six_digits }
+import ./power_law { Positive, PowerLaw, Shape, six_digits }
 import ./units { Stage }
 import ./zero_search { best_zero_flow }
 
@@ -14,61 +14,37 @@ FitError is Shown {
   fn text(self) -> Text { @message }
 }
 
-// How many finer grids follow the first in the search for the zero flow. Changing either would move
-// about one zero in a thousand to the next millimeter, and so change a table that's already in use.
-const lowest_passes = 3
-const higher_passes = 4
-
 // Fits by least squares on the logarithms, so that each gauging's relative error counts alike.
 // The three numbers are rounded, so that the formula which is printed is the one that's used.
 pub fn fit_law(by_stage: [Gauging]) -> PowerLaw {
-  points = points_with_flow(by_stage, min_stages: 3)
-  zero_flow = best_zero_flow(
-    points[0].stage,
-    points[points.size - 1].stage,
-    lowest_passes,
-    zero => regress(points, zero).squared_error,
-  )
-  line = regress(points, zero_flow)
+  line = best_line(points_with_flow(by_stage, min_stages: 3))
   PowerLaw {
     coefficient: Positive.of(six_digits(line.intercept.exp())) else fail FitError.not_rising,
-    zero_flow,
-    exponent: Positive.of(line.slope.round_to(5)) else fail FitError.not_rising,
+    zero_flow: line.zero_flow,
+    exponent: line.exponent(),
   }
 }
 
 // No control has an exponent below an orifice's, and a smaller one can leap just above its break.
 const orifice_exponent = 0.5
 
-// Fits in the same way, but only among the laws that give `start` at the stage `from`, which is
-// below all of the gaugings. Returns the zero flow and the exponent, which then settle the
-// coefficient. An exponent that's too small is held at an orifice's, and the zero is fitted again.
-pub fn fit_through(from: Stage, start: Positive, by_stage: [Gauging]) -> (Finite, Positive) {
-  claim if succeeds { result.1 >= 0.5 }
+// Fits in the same way, but only among the laws that give `start` at the break `above`, which is
+// below all of the gaugings. An exponent that's too small is held at an orifice's, and the zero is
+// fitted again.
+pub fn fit_through(above: Stage, start: Positive, by_stage: [Gauging]) -> Shape {
+  claim if succeeds { result.above == above and result.exponent >= 0.5 }
 
   points = points_with_flow(by_stage, min_stages: 2)
-  anchor = Point { stage: F64(from), log_discharge: start.ln() }
-  zero_flow = best_zero_flow(
-    anchor.stage,
-    points[points.size - 1].stage,
-    higher_passes,
-    zero => regress_through(anchor, points, zero).squared_error,
-  )
-  line = regress_through(anchor, points, zero_flow)
-  exponent = Positive.of(line.slope.round_to(5)) else fail FitError.not_rising
-  if exponent >= orifice_exponent { return (zero_flow, exponent) }
+  anchor = Point { stage: F64(above), log_discharge: start.ln() }
+  free = best_line(points, anchor)
+  exponent = free.exponent()
+  if exponent >= orifice_exponent { return Shape { above, zero_flow: free.zero_flow, exponent } }
 
-  held = best_zero_flow(
-    anchor.stage,
-    points[points.size - 1].stage,
-    higher_passes,
-    zero => orifice_through(anchor, points, zero).squared_error,
-  )
-  (held, orifice_exponent)
+  held = best_line(points, anchor, held_slope: orifice_exponent)
+  Shape { above, zero_flow: held.zero_flow, exponent: orifice_exponent }
 }
 
 type Point { stage: F64, log_discharge: F64 }
-type Line { intercept: F64, slope: F64, squared_error: F64 }
 
 fn points_with_flow(by_stage: [Gauging], min_stages: Int) -> List<Point> {
   points = by_stage
@@ -82,35 +58,48 @@ fn points_with_flow(by_stage: [Gauging], min_stages: Int) -> List<Point> {
 // The logarithms of the depth above `zero_flow`, and of the discharge.
 fn Point.logs(self, zero_flow: F64) -> (F64, F64) { ((@stage - zero_flow).ln(), @log_discharge) }
 
-// Regresses the logarithm of discharge on that of the depth above `zero_flow`.
-fn regress(points: [Point], zero_flow: F64) -> Line {
-  pairs = points.map(point => point.logs(zero_flow))
-  mean_x = pairs.sum(((x, _)) => x) / F64(pairs.size)
-  mean_y = pairs.sum(((_, y)) => y) / F64(pairs.size)
-  best_line(pairs, through: (mean_x, mean_y))
+// The logarithm of discharge, against that of the depth above `zero_flow`.
+type Line { zero_flow: F64, intercept: F64, slope: F64, squared_error: F64 }
+
+fn Line.exponent(self) -> Positive {
+  Positive.of(@slope.round_to(5)) else fail FitError.not_rising
 }
 
-fn regress_through(anchor: Point, points: [Point], zero_flow: F64) -> Line {
-  best_line(points.map(point => point.logs(zero_flow)), through: anchor.logs(zero_flow))
-}
+// How many finer grids follow the first in the search for the zero. Changing either would move
+// about one zero in a thousand to the next millimeter, and so change a table that's already in use.
+const plain_passes = 3
+const anchored_passes = 4
 
-fn orifice_through(anchor: Point, points: [Point], zero_flow: F64) -> Line {
-  pairs = points.map(point => point.logs(zero_flow))
-  line_with_slope(pairs, through: anchor.logs(zero_flow), slope: orifice_exponent)
-}
-
-fn best_line(pairs: [(F64, F64)], through: (F64, F64)) -> Line {
-  (x0, y0) = through
-  slope = pairs.sum(((x, y)) => (x - x0) * (y - y0)) / pairs.sum(((x, _)) => (x - x0).powi(2))
-  line_with_slope(pairs, through, slope)
-}
-
-fn line_with_slope(pairs: [(F64, F64)], through: (F64, F64), slope: F64) -> Line {
-  (x0, y0) = through
-  intercept = y0 - slope * x0
-  Line {
-    intercept,
-    slope,
-    squared_error: pairs.sum(((x, y)) => (y - intercept - slope * x).powi(2)),
+// Of the lines that `regress` gives for each zero, returns the one with the least error. The zero
+// is below the anchor, or if there's none, below the lowest point.
+fn best_line(points: [Point], anchor: Point? = none, held_slope: F64? = none) -> Line {
+  (ceiling, passes) = match anchor {
+    some(point) => (point.stage, anchored_passes)
+    none => (points[0].stage, plain_passes)
   }
+
+  top = points[points.size - 1].stage
+  zero_flow = best_zero_flow(
+    ceiling,
+    top,
+    passes,
+    zero => regress(points, zero, anchor, held_slope).squared_error,
+  )
+  regress(points, zero_flow, anchor, held_slope)
+}
+
+// The least-squares line for this zero, among those that pass through any `anchor` and have any
+// `held_slope`.
+fn regress(points: [Point], zero_flow: F64, anchor: Point?, held_slope: F64?) -> Line {
+  pairs = points.map(point => point.logs(zero_flow))
+  (x0, y0) = anchor?.logs(zero_flow) else mean(pairs)
+  slope = held_slope
+    else (pairs.sum(((x, y)) => (x - x0) * (y - y0)) / pairs.sum(((x, _)) => (x - x0).powi(2)))
+  intercept = y0 - slope * x0
+  squared_error = pairs.sum(((x, y)) => (y - intercept - slope * x).powi(2))
+  Line { zero_flow, intercept, slope, squared_error }
+}
+
+fn mean(pairs: [(F64, F64)]) -> (F64, F64) {
+  (pairs.sum(((x, _)) => x) / F64(pairs.size), pairs.sum(((_, y)) => y) / F64(pairs.size))
 }

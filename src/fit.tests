@@ -43,9 +43,11 @@ test "any gaugings are refused, or fitted with a zero below all their flow" (
 }
 
 // Fits a segment that starts from 16 m3/s at 2.2 m.
-fn fit_above(rows: Str) -> (Finite, Positive) {
+fn fit_above(rows: Str) -> Shape {
   fit_through(2.2, 16.0, Gaugings.parse("stage,discharge\n{rows}").by_stage)
 }
+
+fn shape_above(zero_flow: F64, exponent: F64) -> Shape { Shape { above: 2.2, zero_flow, exponent } }
 
 test "gaugings that follow a power law through the start give that law back" {
   from = each(Stage(-1.25), Stage(312.407))
@@ -56,35 +58,36 @@ test "gaugings that follow a power law through the start give that law back" {
     discharge: 0.0123 * (F64(depth + height) / F64(depth)).pow(exponent),
   })
 
-  expect fit_through(from, 0.0123, gauged) == (F64(from - depth), exponent)
+  expect fit_through(from, 0.0123, gauged)
+    == Shape { above: from, zero_flow: F64(from - depth), exponent }
 }
 
-expect fit_above("2.3,0\n2.7,25\n2.7,39.0625\n3.2,54\n") == (0.2, 3.0)
+expect fit_above("2.3,0\n2.7,25\n2.7,39.0625\n3.2,54\n") == shape_above(0.2, 3.0)
 
 test "a segment's zero is below its start, by 1 mm to ten times its highest flow's height" {
-  expect fit_above("3.2,32\n4.2,64\n").0 == -17.8
-  expect fit_above("3.2,1000\n4.2,1001\n").0 == 2.199
+  expect fit_above("3.2,32\n4.2,64\n").zero_flow == -17.8
+  expect fit_above("3.2,1000\n4.2,1001\n").zero_flow == 2.199
 
   // A dry gauging higher up doesn't deepen the search.
   rows = Gaugings.parse("stage,discharge\n3.2,32\n4.2,64\n5,0\n6,1\n").by_stage
-  expect fit_through(2.2, 16.0, rows[..3]).0 == -17.8
+  expect fit_through(2.2, 16.0, rows[..3]).zero_flow == -17.8
 }
 
 expect fit_above(each("3,20\n", "3,20\n3,21\n", "2.5,0\n3,20\n")) fails FitError.too_few_stages
 expect fit_above(each("3,16\n4,16\n", "3,12\n4,9\n", "3,9\n4,12\n")) fails FitError.not_rising
 
 // These gaugings follow a law whose zero is 2 m below the start.
-fn fit_exponent(exponent: F64) -> (Finite, Positive) {
+fn fit_exponent(exponent: F64) -> Shape {
   fit_above("3.2,{16.0 * F64.pow(1.5, exponent)}\n4.2,{16.0 * F64.pow(2.0, exponent)}\n")
 }
 
 test "B is held at 0.5 just if, once rounded, it's above zero and below that" {
-  expect fit_exponent(0.50001) == (0.2, 0.50001)
-  expect fit_exponent(0.499996) == (0.2, 0.5)
-  expect fit_exponent(0.49) == (0.146, 0.5)
+  expect fit_exponent(0.50001) == shape_above(0.2, 0.50001)
+  expect fit_exponent(0.499996) == shape_above(0.2, 0.5)
+  expect fit_exponent(0.49) == shape_above(0.146, 0.5)
 
   // So flat a segment takes the deepest zero that's allowed.
-  expect fit_exponent(0.00001) == (-17.8, 0.5)
+  expect fit_exponent(0.00001) == shape_above(-17.8, 0.5)
   expect fit_exponent(0.000004) fails FitError.not_rising
 }
 
@@ -159,7 +162,7 @@ test "a segment has the best fit, or if that has a B below 0.5, the best with a 
   free_depth = plain_best(10 * highest, depth => plain_fit(heights, gains, depth).1).round()
   held: F64? = if plain_fit(heights, gains, free_depth).0 < 0.499995 { 0.5 } else { none }
 
-  (zero_flow, exponent) = fit_through(2.2, 16.0, Gaugings.of(gauged).by_stage)
+  Shape { zero_flow, exponent, .. } = fit_through(2.2, 16.0, Gaugings.of(gauged).by_stage)
   depth_mm = expect_best_zero(
     zero_flow,
     2200,
@@ -170,12 +173,12 @@ test "a segment has the best fit, or if that has a B below 0.5, the best with a 
 }
 
 // The best zero is 1.42 mm down, though 40 mm is better than either 1 mm or 2 mm.
-expect fit_above("2.201,42.891\n2.204,142.597\n2.203,18.491\n2.203,140.56\n").0 == 2.199
+expect fit_above("2.201,42.891\n2.204,142.597\n2.203,18.491\n2.203,140.56\n").zero_flow == 2.199
 
 test "the better of two minima that nearly tie is found" {
   // The squared error is 2.884791 with the zero 1 mm down, and 2.884787 with it 37.8 mm down.
   rows = "2.25,32\n2.5,46.17045456277\n2.201,46.17045456277\n2.498,307.1253485796\n"
-  expect fit_above(rows).0 == 2.162
+  expect fit_above(rows).zero_flow == 2.162
 }
 
 // The lowest segment's best exponent for one zero, and its error, straight from the rule.

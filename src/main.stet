@@ -7,8 +7,8 @@ import ./figures { Figures }
 import ./gaugings { Gaugings }
 import ./hydraulics { Model, Slope }
 import ./output { Output }
-import ./power_law { Finite, Positive, PowerLaw }
-import ./rating { Breaks, Rating, Shape, are_distinct }
+import ./power_law { Finite, Positive, PowerLaw, Shape }
+import ./rating { Breaks, Rating, are_distinct }
 import ./session { Session }
 import ./stage_table { Step }
 import ./trial { Trial, UpperCount }
@@ -18,10 +18,17 @@ import ./units { Stage }
 claim never uses files except [files.read, Output.save]
 claim never uses Output.save except [Session.carry_out]
 
-type GivenSegment = (Stage, Finite, Positive) where it.1 < F64(it.0), "E has to be below its break"
+// std/cli can't read a record from an option, so these become a Shape as soon as they're read.
+type ShapeArguments = (Stage, Finite, Positive)
+  where it.1 < F64(it.0), "E has to be below its break"
 
-type GivenSegments = List<GivenSegment>
-  where are_distinct(it.map(segment => segment.0)), "a break is given twice"
+fn to_shape(arguments: ShapeArguments) -> Shape {
+  (above, zero_flow, exponent) = arguments
+  Shape { above, zero_flow, exponent }
+}
+
+type GivenSegments = List<ShapeArguments>
+  where are_distinct(it.map(arguments => to_shape(arguments).above)), "a break is given twice"
 
 // Extends a rating above its highest gauging.
 data Options {
@@ -68,7 +75,7 @@ fn read_gaugings(path: Path) -> Gaugings {
 fn choose_rating(options: Options, gaugings: Gaugings) -> Rating {
   (coefficient, zero_flow, exponent) =
     options.rating else return Rating.fit(gaugings, options.breaks)
-  shapes = options.segments.map(((above, e, b)) => Shape { above, zero_flow: e, exponent: b })
+  shapes = options.segments.map(to_shape)
   Rating.given(PowerLaw { coefficient, zero_flow, exponent }, shapes, gaugings)
 }
 

@@ -17,6 +17,9 @@ pub fn PowerLaw.formula(self) -> Text {
   "Q = {@coefficient} (h {sign} {@zero_flow.abs()})^{@exponent}"
 }
 
+// A segment above a break, without the coefficient, which the segment below it settles.
+pub data Shape { above: Stage, zero_flow: Finite, exponent: Positive } where zero_flow < F64(above)
+
 // Rounds to six significant digits. Zero and infinity have no digits, and stay as they are.
 pub fn six_digits(value: F64) -> F64 {
   magnitude = value.log10().floor().to_int(-300, 300) else return value

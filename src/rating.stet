@@ -2,11 +2,8 @@
 // breaks, and has a power law for each segment.
 import ./fit { FitError, fit_law, fit_through }
 import ./gaugings { Gaugings }
-import ./power_law { Finite, Positive, PowerLaw, six_digits }
+import ./power_law { Positive, PowerLaw, Shape, six_digits }
 import ./units { Discharge, Stage, rounded_discharge }
-
-// A segment above a break, without the coefficient, which the segment below it settles.
-pub data Shape { above: Stage, zero_flow: Finite, exponent: Positive } where zero_flow < F64(above)
 
 // `start` is the discharge at the break, before rounding. The coefficient is only for printing.
 pub data Segment { shape: Shape, start: Positive, shown_coefficient: Positive }
@@ -119,11 +116,8 @@ pub fn Rating.fit(gaugings: Gaugings, breaks: Breaks) -> Rating {
   for i, above in rising {
     own = gaugings.between(above, rising.get(i + 1) else gaugings.highest())
     start = rating.start_at(above)
-    (zero_flow, exponent) = fit_through(above, start, own) catch e {
-      fail BadBreak.unfit_above(above, e)
-    }
-
-    rating.add(Shape { above, zero_flow, exponent })
+    shape = fit_through(above, start, own) catch e { fail BadBreak.unfit_above(above, e) }
+    rating.add(shape)
   }
 
   rating

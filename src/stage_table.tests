@@ -1,6 +1,5 @@
 import ./gaugings { Gaugings }
-import ./power_law { PowerLaw }
-import ./rating { Shape }
+import ./power_law { PowerLaw, Shape }
 import ./units { Flow }
 
 // The gaugings run from -0.13 m to 0.125 m, and the model gains 1 m3/s with each millimeter.
