@@ -22,7 +22,7 @@ fn Segment.formula(self) -> Text {
   PowerLaw { coefficient: @shown_coefficient, zero_flow, exponent }.formula()
 }
 
-pub type Rating { pub readonly lowest: PowerLaw, pub readonly higher: List<Segment> }
+pub type Rating { pub readonly lowest_law: PowerLaw, pub readonly higher: List<Segment> }
   claim every i in 0..@higher.size {
     every j in i + 1..@higher.size { @higher[i].shape.above < @higher[j].shape.above }
   }
@@ -30,7 +30,7 @@ pub type Rating { pub readonly lowest: PowerLaw, pub readonly higher: List<Segme
   // Each segment starts from exactly what the one below gives at its break.
   claim every i, segment in @higher {
     at = segment.shape.above
-    identical(segment.start, if i == 0 { @lowest.flow(at) } else { @higher[i - 1].flow(at) })
+    identical(segment.start, if i == 0 { @lowest_law.flow(at) } else { @higher[i - 1].flow(at) })
   }
 
 pub spec fn is_break(rating: Rating, stage: Stage) -> Bool {
@@ -68,12 +68,12 @@ BadBreak is Shown {
 }
 
 // The rating with no breaks.
-pub fn Rating.new(lowest: PowerLaw) -> Rating { Rating { lowest, higher: [] } }
+pub fn Rating.new(lowest_law: PowerLaw) -> Rating { Rating { lowest_law, higher: [] } }
 
 // The shapes may be in any order.
-pub fn Rating.given(lowest: PowerLaw, shapes: [Shape], gaugings: Gaugings) -> Rating {
+pub fn Rating.given(lowest_law: PowerLaw, shapes: [Shape], gaugings: Gaugings) -> Rating {
   claim if succeeds {
-    identical(result.lowest, lowest)
+    identical(result.lowest_law, lowest_law)
       and is_permutation(result.higher.map(segment => segment.shape), shapes)
   }
 
@@ -83,7 +83,7 @@ pub fn Rating.given(lowest: PowerLaw, shapes: [Shape], gaugings: Gaugings) -> Ra
 
   rising = shapes.sorted_by(shape => shape.above)
   refuse_high_break(rising.map(shape => shape.above), gaugings.highest())
-  var rating = Rating(lowest)
+  var rating = Rating(lowest_law)
   for i, shape in rising {
     invariant identical(rating.higher.map(segment => segment.shape), rising[..i])
 
@@ -111,8 +111,8 @@ pub fn Rating.fit(gaugings: Gaugings, breaks: Breaks) -> Rating {
   rising = breaks.sorted()
   first = rising.first() else return Rating(fit_law(gaugings.by_stage))
   refuse_high_break(rising, gaugings.highest())
-  lowest = fit_law(gaugings.up_to(first)) catch e { fail BadBreak.unfit_below(first, e) }
-  var rating = Rating(lowest)
+  lowest_law = fit_law(gaugings.up_to(first)) catch e { fail BadBreak.unfit_below(first, e) }
+  var rating = Rating(lowest_law)
   for i, above in rising {
     own = gaugings.between(above, rising.get(i + 1) else gaugings.highest())
     start = rating.start_at(above)
@@ -163,7 +163,7 @@ pub fn Rating.has_break(self, stage: Stage) -> Bool {
 // The discharge before it's rounded. A stage at a break belongs to the segment below.
 fn Rating.flow(self, stage: Stage) -> F64 {
   claim if every segment in @higher { stage <= segment.shape.above } {
-    identical(result, @lowest.flow(stage))
+    identical(result, @lowest_law.flow(stage))
   }
 
   claim every i, segment in @higher {
@@ -174,7 +174,7 @@ fn Rating.flow(self, stage: Stage) -> F64 {
   }
 
   passed = @breaks_below(stage)
-  if passed == 0 { @lowest.flow(stage) } else { @higher[passed - 1].flow(stage) }
+  if passed == 0 { @lowest_law.flow(stage) } else { @higher[passed - 1].flow(stage) }
 }
 
 // Returns none if the discharge is too large to hold.
@@ -186,6 +186,6 @@ pub fn Rating.discharge(self, stage: Stage) -> Discharge? {
 
 // Returns a line for each segment, lowest first.
 pub fn Rating.formulas(self) -> Text {
-  "rating: {@lowest.formula()}\n"
+  "rating: {@lowest_law.formula()}\n"
     + @higher.map(segment => "above {segment.shape.above} m: {segment.formula()}\n").join("")
 }

@@ -10,7 +10,9 @@ fn gauged_to(highest: Stage) -> Gaugings {
   Gaugings.of([Gauging { stage: highest, discharge: 1.0 }])
 }
 
-fn given(lowest: PowerLaw, shapes: [Shape]) -> Rating { Rating.given(lowest, shapes, gauged_to(9)) }
+fn given(lowest_law: PowerLaw, shapes: [Shape]) -> Rating {
+  Rating.given(lowest_law, shapes, gauged_to(9))
+}
 
 test "each segment's C is settled by the one below, whatever order they're given in" {
   line = Shape { above: 3.2, zero_flow: -3.8, exponent: 1.0 }
@@ -82,8 +84,8 @@ fn draw_rating(datum: Int, coefficient: Coefficient, exponent: Exponent, stack: 
     shapes.insert(0, Shape { above: Meters.units(mm), zero_flow, exponent: drawn.exponent })
   }
 
-  lowest = PowerLaw { coefficient, zero_flow: F64(datum) / 1000.0, exponent }
-  Rating.given(lowest, shapes, gauged_to(10_000))
+  lowest_law = PowerLaw { coefficient, zero_flow: F64(datum) / 1000.0, exponent }
+  Rating.given(lowest_law, shapes, gauged_to(10_000))
 }
 
 test "there's no step at a break, to the last bit, and no fall across it" (
@@ -183,7 +185,7 @@ test "the printed numbers repeat a fitted rating, and no segment depends on high
     Meters.units(datum + 4499 + offsets[0]),
   ]
   rating = Rating.fit(Gaugings.of(gauged), breaks)
-  expect rating.lowest == fit_law(gauged[..4])
+  expect rating.lowest_law == fit_law(gauged[..4])
   expect rating.higher[..1] == Rating.fit(Gaugings.of(gauged[..8]), [breaks[1]]).higher
 
   // A line then ends in C, E and B, and a higher one starts with its break.

@@ -46,7 +46,7 @@ fn split_table(flood: Stage) -> StageTable {
     Shape { above: 0.05, zero_flow: -0.025, exponent: 1.0 },
   ]
   gaugings = Gaugings.parse("stage,discharge\n-0.13,0.7\n0.125,6\n")
-  rating = Rating.given(sample_curve().rating.lowest, shapes, gaugings)
+  rating = Rating.given(sample_curve().rating.lowest_law, shapes, gaugings)
   StageTable.new(Curve.new(rating, gaugings, [0, 1]), flood, 100)
 }
 
