@@ -10,15 +10,16 @@ pub type Curve {
   pub readonly rating: Rating,
   pub readonly lowest: Stage,
   pub readonly join: Stage,
+  pub readonly rating_at_join: Discharge,
   pub readonly measured: List<Discharge>,
   pub readonly extension: List<Discharge>,
   pub readonly modeled: List<Discharge>,
 }
   claim @lowest <= @join and @measured.size == (@join - @lowest).units + 1 and @extension.size > 0
   claim follows_rating(@measured, @rating, @lowest)
-  claim @extension[0] == @measured[@measured.size - 1]
+  claim @rating.discharge(@join) == @rating_at_join and @measured.last() == @rating_at_join
   claim never_falls(@measured) and never_falls(@extension)
-  claim continues(@extension, @modeled)
+  claim continues(@extension, @rating_at_join, @modeled)
 
 spec fn follows_rating(discharges: [Discharge], rating: Rating, from: Stage) -> Bool {
   every i, discharge in discharges {
@@ -81,8 +82,9 @@ pub fn Curve.new(rating: Rating, gaugings: Gaugings, modeled: [Discharge]) -> Cu
   join = gaugings.highest()
   measured = tabulate(rating, lowest, join)
   refuse_fall(measured, lowest)
-  extension = extend(measured[measured.size - 1], modeled)
-  Curve { rating, lowest, join, measured, extension, modeled }
+  rating_at_join = measured[measured.size - 1]
+  extension = extend(rating_at_join, modeled)
+  Curve { rating, lowest, join, rating_at_join, measured, extension, modeled }
 }
 
 fn tabulate(rating: Rating, from: Stage, to: Stage) -> List<Discharge> {
@@ -111,19 +113,17 @@ fn refuse_fall(discharges: [Discharge], from: Stage) {
   }
 }
 
-// The extension gains just what the model has gained since the joining stage. Where that would
-// lower it, it stays level.
-spec fn continues(extension: [Discharge], modeled: [Discharge]) -> Bool {
-  extension.size == modeled.size and every i in 1..modeled.size {
-    extension[i] == max(extension[i - 1], extension[0] + modeled[i] - modeled[0])
+// The extension begins at exactly `start`, and gains just what the model has gained since the
+// joining stage. Where that would lower it, it stays level.
+spec fn continues(extension: [Discharge], start: Discharge, modeled: [Discharge]) -> Bool {
+  extension.size == modeled.size and extension.first() == start and every i in 1..modeled.size {
+    extension[i] == max(extension[i - 1], start + modeled[i] - modeled[0])
   }
 }
 
 fn extend(start: Discharge, modeled: [Discharge]) -> List<Discharge> {
   require modeled.size > 0
-  claim if succeeds {
-    continues(result, modeled) and result[0] == start and never_falls(result)
-  }
+  claim if succeeds { continues(result, start, modeled) and never_falls(result) }
 
   // It never jumps: no millimeter adds more than it does in the model.
   claim if succeeds {
@@ -140,7 +140,7 @@ fn extend(start: Discharge, modeled: [Discharge]) -> List<Discharge> {
     invariant if i == 0 {
       level == start
     } else {
-      extension[0] == start and level == extension[i - 1]
+      extension.first() == start and level == extension[i - 1]
     }
 
     shifted = (discharge - modeled[0]).checked_add(start) else fail TooLarge {}
@@ -150,6 +150,8 @@ fn extend(start: Discharge, modeled: [Discharge]) -> List<Discharge> {
 
   extension
 }
+
+pub fn Curve.model_at_join(self) -> Discharge { @modeled[0] }
 
 pub fn Curve.covers(self, stage: Stage) -> Bool {
   @lowest <= stage and (stage - @join).units < @extension.size
@@ -171,7 +173,7 @@ pub fn Curve.at(self, stage: Stage) -> Discharge {
 pub fn Curve.held_range(self) -> (Meters, Meters)? {
   var range: (Meters, Meters)? = none
   for i, discharge in @extension {
-    if discharge - @extension[0] > @modeled[i] - @modeled[0] {
+    if discharge - @rating_at_join > @modeled[i] - @model_at_join() {
       stage = @join + Meters.units(i)
       range = (range?.0 else stage, stage)
     }

@@ -38,7 +38,7 @@ pub spec fn has_stage(rows: [Row], stage: Stage) -> Bool {
 pub spec fn shows(row: Row, curve: Curve, figures: Figures?) -> Bool {
   curve.covers(row.stage)
     and if row.stage > curve.join and figures is some(count) {
-      is_nearest(row.discharge, curve.at(row.stage), count, curve.extension[0])
+      is_nearest(row.discharge, curve.at(row.stage), count, curve.rating_at_join)
         and is_within_a_unit(row.discharge, curve.at(row.stage), count)
     } else {
       row.discharge == curve.at(row.stage)
@@ -120,7 +120,7 @@ pub fn StageTable.new(
       var discharge = curve.at(stage)
       if source is :extrapolated and figures is some(count) {
         // The last measured row isn't rounded, and the table mustn't fall from it.
-        discharge = round_to_figures(discharge, count, at_least: curve.extension[0])
+        discharge = round_to_figures(discharge, count, at_least: curve.rating_at_join)
       }
 
       rows.push(Row { stage, discharge, source })

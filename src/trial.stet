@@ -208,7 +208,7 @@ pub fn Trial.extend(self, step: Step, figures: Figures? = none) -> Extended {
         row.source == :extrapolated
           and result.curve.extension.get((row.stage - @gaugings.highest()).units) is some(exact)
           and if figures is some(count) {
-            is_nearest(row.discharge, exact, count, result.curve.extension[0])
+            is_nearest(row.discharge, exact, count, result.curve.rating_at_join)
               and is_within_a_unit(row.discharge, exact, count)
           } else {
             row.discharge == exact
@@ -241,14 +241,15 @@ pub fn Trial.extend(self, step: Step, figures: Figures? = none) -> Extended {
         result.curve.modeled.get((row.stage - @gaugings.highest()).units) is some(at_row)
           and model_gave(row.stage, at_row)
           and result.curve.at(row.stage)
-            >= result.curve.extension[0] + at_row - result.curve.modeled[0]
+            >= result.curve.rating_at_join + at_row - result.curve.model_at_join()
       }
     }
   }
 
   // There's no step at the joining stage.
   claim if succeeds {
-    @rating.discharge(@gaugings.highest()) == result.curve.extension[0]
+    result.curve.rating_at_join == @rating.discharge(@gaugings.highest())
+      and result.curve.extension.first() == result.curve.rating_at_join
   }
 
   // Each gauging has one departure, in order of stage, and it's from the rating's own discharge.
@@ -318,7 +319,7 @@ pub fn Trial.report(self, extended: Extended) -> Text {
   }
 
   curve = extended.curve
-  joining = "join: at {curve.join} m the model's {curve.modeled[0]} is shifted to the rating's {curve.extension[0]}\n"
+  joining = "join: at {curve.join} m the model's {curve.model_at_join()} is shifted to the rating's {curve.rating_at_join}\n"
   rounding = match extended.figures {
     some(count) => "extrapolated rows are rounded to {count} significant figures\n"
     none => ""
