@@ -2,7 +2,7 @@
 // It has a discharge for every millimeter, so it's the same whatever step a table is printed at.
 import ./gaugings { Gaugings }
 import ./rating { Rating }
-import ./units { Discharge, Meters, Stage, TooLarge }
+import ./units { Discharge, Meters, Stage, TooLarge, is_in_range }
 
 // `measured` runs from the lowest gauging to the joining stage, and `extension` runs on from there.
 // Both include the joining stage. `modeled` is what the model gave at the extension's stages.
@@ -39,11 +39,6 @@ pub data RatingFalls { stage: Meters }
 
 RatingFalls is Shown {
   fn text(self) -> Text { "the rating's discharge falls at {@stage} m" }
-}
-
-// The limit is billions of times the flow of any river.
-pub spec fn is_in_range(discharge: Discharge?) -> Bool {
-  discharge is some(flow) and flow <= 1_000_000_000_000_000
 }
 
 // Between these stages, the rating's discharge is in range and never falls.

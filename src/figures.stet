@@ -1,5 +1,5 @@
 // Rounds a discharge to significant figures.
-import ./units { Discharge, Flow, TooLarge }
+import ./units { Discharge, Flow, TooLarge, has_room_to_round }
 
 pub type Figures = Int where 2 <= it <= 6, "there have to be from 2 to 6 significant figures"
 
@@ -85,7 +85,7 @@ fn last_unit(discharge: Discharge, figures: Figures) -> Flow {
 pub fn round_to_figures(discharge: Discharge, figures: Figures, at_least: Discharge) -> Discharge {
   require at_least <= discharge
   claim never panics
-  claim if discharge <= 4_000_000_000_000_000 { succeeds }
+  claim if has_room_to_round(discharge) { succeeds }
   claim if succeeds { is_nearest(result, discharge, figures, at_least) }
   claim if succeeds { is_within_a_unit(result, discharge, figures) }
   claim if has_figures(discharge.units, figures) { succeeds and result == discharge }

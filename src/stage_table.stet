@@ -3,7 +3,7 @@ import csv
 import ./curve { Curve }
 import ./figures { Figures, is_nearest, is_within_a_unit, round_to_figures }
 import ./rating { Rating, is_break }
-import ./units { Discharge, Meters, Stage }
+import ./units { Discharge, Meters, Stage, has_room_to_round }
 
 pub type Step = Int where it >= 1, "a step has to be at least 1 mm"
 pub type Source = measured | extrapolated
@@ -55,46 +55,31 @@ pub fn StageTable.new(
   require curve.covers(flood)
   proved require curve.covers(flood)
   claim never panics
-  claim if figures is none
-      or every discharge in curve.extension { discharge <= 4_000_000_000_000_000 } {
+  claim if figures is none or every discharge in curve.extension { has_room_to_round(discharge) } {
     succeeds
   }
 
-  // It has every row that's due, and no other.
+  // It has every row that's due, and no other, from the lowest gauging to the flood stage.
   claim if succeeds {
     every stage: Stage {
-      if is_due(stage, curve.rating, curve.lowest, curve.join, flood, step) {
-        has_stage(result.rows, stage)
-      }
+      has_stage(result.rows, stage)
+        == is_due(stage, curve.rating, curve.lowest, curve.join, flood, step)
     }
   }
 
   claim if succeeds {
-    every row in result.rows {
-      is_due(row.stage, curve.rating, curve.lowest, curve.join, flood, step)
-    }
+    result.rows.first()?.stage == curve.lowest and result.rows.last()?.stage == flood
   }
 
-  claim if succeeds {
-    result.rows.size > 0 and result.rows[0].stage == curve.lowest
-  }
-
-  claim if succeeds { result.rows[result.rows.size - 1].stage == flood }
-  claim if succeeds and curve.join <= flood {
-    any row in result.rows { row.stage == curve.join }
-  }
-
-  claim if succeeds {
-    every row in result.rows { shows(row, curve, figures) }
-  }
-
-  claim if succeeds {
-    every row in result.rows { (row.source == :measured) == (row.stage <= curve.join) }
-  }
-
+  // Each row shows the curve. Just those up to the join are measured, and are the rating's own.
   claim if succeeds {
     every row in result.rows {
-      if row.stage <= curve.join { curve.rating.discharge(row.stage) == row.discharge }
+      shows(row, curve, figures)
+        and if row.stage <= curve.join {
+          row.source == :measured and curve.rating.discharge(row.stage) == row.discharge
+        } else {
+          row.source == :extrapolated
+        }
     }
   }
 

@@ -1,12 +1,12 @@
 // A station's gaugings and rating, with the open model that's being matched to them.
-import ./curve { Curve, is_in_range, is_sound }
+import ./curve { Curve, is_sound }
 import ./departures { Departure, listing }
 import ./figures { Figures, is_nearest, is_within_a_unit }
 import ./gaugings { Gaugings }
 import ./hydraulics { Hydraulics, Model }
 import ./rating { Breaks, Rating }
 import ./stage_table { StageTable, Step, has_stage, is_due, shows }
-import ./units { Discharge, Meters, Stage, TooLarge, rounded_discharge }
+import ./units { Discharge, Meters, Stage, TooLarge, is_in_range, rounded_discharge }
 
 pub type UpperCount = Int where it >= 1, "there has to be at least one upper gauging"
 

@@ -18,6 +18,18 @@ TooLarge is Shown {
   fn text(self) -> Text { "a discharge is too large to write" }
 }
 
+// A table is promised for a rating and a model that stay within this limit, which is billions of
+// times the flow of any river. A Flow holds a little over nine times as much.
+const promised_limit: Flow = 1_000_000_000_000_000
+
+pub spec fn is_in_range(discharge: Discharge?) -> Bool {
+  discharge is some(flow) and flow <= promised_limit
+}
+
+// An extension adds the model's gain to the rating's discharge, so it can reach twice the limit.
+// Rounding up at most doubles a discharge, so even four times the limit still fits in a Flow.
+pub spec fn has_room_to_round(discharge: Discharge) -> Bool { discharge <= 4 * promised_limit }
+
 // Returns none if the value is negative, isn't finite, or is too large to hold.
 pub fn rounded_discharge(value: F64) -> Discharge? {
   Discharge.of(try Flow.from_float(value, :half_even))
