@@ -14,6 +14,10 @@ readme_block 'out\/extend-rating --gaugings example\/gaugings' > example.sh
 sh -e example.sh > report 2> warnings
 diff /dev/null warnings
 
+# The reply to its first command is the comparison that README.md shows.
+readme_block 'model: ' > shown
+awk -v RS= 'NR == 2' report | diff shown -
+
 # The rows that README.md shows are in the table, one after another, under the same header.
 readme_block 'stage,discharge,source' > shown
 {
@@ -29,7 +33,7 @@ awk 'is_listing && $1 != "mean" { print $1 } $3 == "curve" { is_listing = 1 }' r
 
 # With --figures, the table has the row that README.md gives.
 sed 's/<<END/--figures 3 <<END/' example.sh | sh -e > report
-grep -qF "With \`--figures 3\`, the last row above becomes \`$(grep '^3.500,' table.csv)\`" \
+grep -qF "With \`--figures 3\`, the first example's table has \`$(grep '^3.500,' table.csv)\`" \
   "$project/README.md"
 
 # The session with breaks prints what README.md shows, and the same figures for each try.
