@@ -1,4 +1,4 @@
-// These tests run the real C model, and check the table's text against the rules in NOTES.md.
+// These tests run the real C model, and check the table's text against the rules in README.md.
 import grants
 import sim
 import ./gaugings { Gauging }
