@@ -52,8 +52,8 @@ static char *next_piece(char **rest, char separator) {
 
 // Such as #N/A, #REF! or #NAME?.
 static bool is_spreadsheet_error(const char *cell) {
-  if (strcmp(cell, "#N/A") == 0) return true;
-  return *cell == '#' && !strpbrk(cell, " \t") && strchr("!?", cell[strlen(cell) - 1]);
+  if (*cell != '#') return false;
+  return strcmp(cell, "#N/A") == 0 || (!strpbrk(cell, " \t") && strchr("!?", cell[strlen(cell) - 1]));
 }
 
 // Goes through a survey's rows, which are its lines that aren't blank or comments.
